@@ -1,0 +1,146 @@
+// Splits a kernel command line into its parameters, as the kernel does, and prints it again.
+//
+// Blanks separate parameters, except between double quotes. There are no escapes. Each parameter
+// keeps the exact text that it was written with, so printing can't change its quoting.
+
+pub data Parameter {
+  gap: Text,       // the blanks before it
+  spelling: Text,  // as written, with any quotes
+}
+
+pub data CommandLine {
+  parameters: List<Parameter>,
+  ending: Text,  // the blanks after the last parameter
+}
+
+pub table SyntaxError | message: Str {
+  unclosed_quote      | "a quote is never closed"
+  control_character   | "the line has a control character"
+  hidden_blank        | "a character outside quotes has the byte A0, which the kernel takes for a blank"
+}
+
+// This is Latin-1's no-break space. It's also a part of UTF-8 characters such as "à".
+const hidden_blank: u8 = 0xa0
+
+fn is_blank(byte: u8) -> Bool { byte == ' ' or byte == '\t' }
+
+fn is_control(byte: u8) -> Bool { (byte < ' ' and byte != '\t') or byte == 0x7f }
+
+spec fn are_blanks(bytes: [u8]) -> Bool {
+  every byte in bytes { byte == ' ' or byte == '\t' }
+}
+
+spec fn has_open_quote(bytes: [u8]) -> Bool { bytes.count(byte => byte == '"') % 2 == 1 }
+
+// Whether this is exactly one parameter: its quotes are closed, and any blanks are inside them.
+spec fn is_one_word(bytes: [u8]) -> Bool {
+  bytes.size > 0 and not has_open_quote(bytes) and every at, byte in bytes {
+    if byte == ' ' or byte == '\t' { has_open_quote(bytes[..at]) }
+  }
+}
+
+spec fn spelled_out(parameters: [Parameter]) -> [u8] {
+  last = parameters.last() else return []
+  spelled_out(parameters[..parameters.size - 1]) + last.gap.bytes + last.spelling.bytes
+}
+
+// Returns where the parameter that begins at `start` ends.
+fn end_of_word(text: Str, start: Size) -> Size {
+  require start < text.size and not is_blank(text[start])
+  claim if succeeds {
+    start < result <= text.size and is_one_word(text.bytes[start..result])
+  }
+
+  claim if succeeds and result < text.size { is_blank(text[result]) }
+
+  var is_quoted = false
+  for at in start..text.size {
+    invariant is_quoted == has_open_quote(text.bytes[start..at])
+    invariant every i in start..at {
+      if is_blank(text[i]) { has_open_quote(text.bytes[start..i]) }
+    }
+
+    byte = text[at]
+    if is_blank(byte) and not is_quoted { return at }
+    if is_control(byte) { fail SyntaxError.control_character }
+    if byte == hidden_blank and not is_quoted { fail SyntaxError.hidden_blank }
+    if byte == '"' { is_quoted = not is_quoted }
+  }
+
+  if is_quoted { fail SyntaxError.unclosed_quote }
+  text.size
+}
+
+const blanks = ascii_set(" \t")
+
+pub fn parse(text: Str) -> CommandLine {
+  claim if succeeds {
+    spelled_out(result.parameters) + result.ending.bytes == text.bytes
+  }
+
+  // The text is cut at every blank that's outside quotes, and nowhere else.
+  claim if succeeds {
+    are_blanks(result.ending.bytes) and every index, parameter in result.parameters {
+      is_one_word(parameter.spelling.bytes)
+        and are_blanks(parameter.gap.bytes)
+        and (index == 0 or parameter.gap.size > 0)
+    }
+  }
+
+  var parameters = List<Parameter>(), at: Size = 0
+  loop {
+    invariant at <= text.size and spelled_out(parameters) == text.bytes[..at]
+    invariant parameters.is_empty() or at == text.size or is_blank(text[at])
+
+    start = text.skip(at, blanks)
+    if start == text.size { return CommandLine { parameters, ending: text[at..] } }
+    end = end_of_word(text, start)
+    parameters.push(Parameter { gap: text[at..start], spelling: text[start..end] })
+    at = end
+  }
+}
+
+pub fn CommandLine.print(self) -> Text {
+  claim result.bytes == spelled_out(@parameters) + @ending.bytes
+
+  var text = ""
+  for index, parameter in @parameters {
+    invariant text.bytes == spelled_out(@parameters[..index])
+
+    text.add(parameter.gap)
+    text.add(parameter.spelling)
+  }
+
+  text + @ending
+}
+
+pub proof fn printing_undoes_parsing(text: Str) {
+  claim if parse(text) returns line { line.print() == text }
+}
+
+// The name without quotes. As in the kernel, it ends at the first `=`.
+pub fn Parameter.name(self) -> Str {
+  inside = @spelling.strip_prefix("\"") else return @spelling.cut('=').0
+  inside.trim_suffix("\"").cut('=').0
+}
+
+// The value as the kernel passes it on, or none for a bare parameter. The kernel removes the quotes
+// of `name="value"` and of `"name=value"`, and keeps any others.
+pub fn Parameter.value(self) -> Str? {
+  written = try @spelling.cut('=').1
+  if written.starts_with("\"") or @spelling.starts_with("\"") {
+    written.trim_prefix("\"").trim_suffix("\"")
+  } else {
+    written
+  }
+}
+
+// What follows `--` is passed to init, and the kernel doesn't read it.
+pub fn Parameter.is_separator(self) -> Bool { @spelling == "--" or @spelling == "\"--\"" }
+
+// The number of parameters before any `--`.
+pub fn CommandLine.kernel_count(self) -> Size {
+  @parameters.find_where(parameter => parameter.is_separator()) else @parameters.size
+}
+
+pub fn CommandLine.kernel_parameters(self) -> [Parameter] { @parameters[..@kernel_count()] }
