@@ -1,0 +1,127 @@
+// Reads the schema, which has a line for each parameter and each alias. README.md has the format.
+import ./command_line
+import ./values { Kind, Rule }
+
+pub type Declaration = current(Rule) | alias(replacement: Text)
+
+pub type Schema {
+  declarations: Map<Text, Declaration>,  // by `key_of` their names
+  pub readonly allows_init_arguments: Bool,
+}
+
+pub data SchemaError { line_number: Int, message: Text }
+
+type Mistake { message: Text }
+
+// The kernel takes a dash and an underscore in a name to be the same.
+pub fn key_of(name: Str) -> Text { name.replace("-", "_") }
+
+// An alias's replacement is the newest name, even if it has been renamed more than once.
+pub fn Schema.find(self, name: Str) -> read Declaration? { @declarations.get(key_of(name)) }
+
+pub fn parse(text: Str) -> Schema {
+  var schema = Schema { declarations: Map(), allows_init_arguments: false }
+  var aliases = List<(Int, Text)>()
+  for index, line in text.lines() {
+    line_number = index + 1
+    name = schema.add_line(line) catch e { fail SchemaError { line_number, message: e.message } }
+    if name is some(added) and schema.find(added) is some(:alias(_)) {
+      aliases.push((line_number, added))
+    }
+  }
+
+  for (line_number, name) in aliases {
+    newest = schema.newest_name(name) catch e {
+      fail SchemaError { line_number, message: e.message }
+    }
+
+    schema.declarations[key_of(name)] = :alias(newest)
+  }
+
+  schema
+}
+
+// Returns the name that the line declares, if any.
+fn Schema.add_line(edit self, line: Str) -> Text? {
+  words = words_of(line)
+  name = try words.first()
+  if name == "--" {
+    if words[1..] != ["unchecked"] { fail Mistake { message: "expected `-- unchecked`" } }
+    @allows_init_arguments = true
+    return none
+  }
+
+  check_name(name)
+  if @find(name) is not none { fail Mistake { message: "{name} is declared twice" } }
+  @declarations[key_of(name)] = match words[1..] {
+    ["alias", replacement] => {
+      check_name(replacement)
+      :alias(replacement)
+    }
+    ["optional", ..] => :current(Rule { kind: parse_kind(words[2..]), is_optional: true })
+    else => :current(Rule { kind: parse_kind(words[1..]) })
+  }
+
+  name
+}
+
+// A schema's words are quoted as a command line's are.
+fn words_of(line: Str) -> List<Text> {
+  parsed = command_line.parse(without_comment(line)) catch e { fail Mistake { message: e.message } }
+  parsed.parameters.map(
+    word => Text(word.spelling.strip_prefix("\"")?.strip_suffix("\"") else word.spelling)
+  )
+}
+
+fn without_comment(line: Str) -> Str {
+  var is_quoted = false
+  for at, byte in line.bytes {
+    if byte == '"' { is_quoted = not is_quoted }
+    if byte == '#' and not is_quoted and (at == 0 or line[at - 1].is_space()) { return line[..at] }
+  }
+
+  line
+}
+
+const name_characters = ascii_set_where(c => c is '!'..='~' and c is not '"' | '=')
+
+fn check_name(name: Str) {
+  if name.is_empty() or name.skip(0, name_characters) < name.size or key_of(name) == "__" {
+    fail Mistake { message: "\"{name}\" can't be a parameter's name" }
+  }
+}
+
+fn parse_kind(words: [Text]) -> Kind {
+  match words {
+    ["flag"] => :flag
+    ["bool"] => :bool
+    ["text"] => :text
+    ["int"] => :int(Int.min_value(), Int.max_value())
+    ["int", range] => parse_range(range)
+      else fail Mistake { message: "expected a range such as 0..7, with the lower end first" }
+    ["enum", _, ..] => :choice(copy words[1..])
+    else => fail Mistake {
+      message: "expected flag, bool, text, int, int LOW..HIGH, enum VALUE... or alias NAME",
+    }
+  }
+}
+
+fn parse_range(range: Str) -> Kind? {
+  (first, last) = range.cut_text("..")
+  low = try values.read_number(first)
+  high = try values.read_number(try last)
+  if low <= high { :int(low, high) } else { none }
+}
+
+fn Schema.newest_name(self, alias: Str) -> Text {
+  var name: Text = alias
+
+  // A chain with more steps than there are names has come back on itself.
+  for _ in 0..@declarations.size {
+    declaration = @find(name) else fail Mistake { message: "{name} isn't declared" }
+    :alias(replacement) = declaration else return name
+    name = replacement
+  }
+
+  fail Mistake { message: "the aliases from {alias} go round in a circle" }
+}
