@@ -1,0 +1,64 @@
+// Checks a command line against the schema. Only this module can make an `Approved` line, and only
+// such a line can be written to an entry.
+import ./command_line { CommandLine, Parameter }
+import ./schema { Schema }
+import ./values { Rule }
+
+pub type Problem =
+  | syntax(command_line.SyntaxError)
+  | unknown(name: Text)
+  | old_name(name: Text, replacement: Text)
+  | bad_value(Parameter, Rule)
+  | init_arguments
+
+pub type Approved { pub readonly text: Text }
+
+pub type Verdict = approved(Approved) | refused(List<Problem>)
+
+// Each of the kernel's parameters has its current name and a value that its rule allows.
+pub spec fn conforms(schema: Schema, line: CommandLine) -> Bool {
+  (schema.allows_init_arguments
+      or every parameter in line.parameters { not parameter.is_separator() })
+    and every parameter in line.kernel_parameters() {
+      schema.find(parameter.name()) is some(:current(rule)) and rule.allows(parameter.value())
+    }
+}
+
+pub fn judge(schema: Schema, text: Str) -> Verdict {
+  claim if command_line.parse(text) returns line {
+    (result is :approved(_)) == conforms(schema, line)
+  }
+
+  claim if result is :approved(approved) {
+    approved.text == text and command_line.parse(text) succeeds
+  }
+
+  line = command_line.parse(text) catch e { return :refused([:syntax(e)]) }
+  var problems = line.kernel_parameters().filter_map(parameter => problem_with(schema, parameter))
+  if line.kernel_count() < line.parameters.size and not schema.allows_init_arguments {
+    problems.push(:init_arguments)
+  }
+
+  if problems.is_empty() { :approved(Approved { text }) } else { :refused(problems) }
+}
+
+fn problem_with(schema: Schema, parameter: Parameter) -> Problem? {
+  name = parameter.name()
+  declaration = schema.find(name) else return :unknown(name)
+  match declaration {
+    :alias(replacement) => :old_name(name, replacement)
+    :current(rule) if rule.allows(parameter.value()) => none
+    :current(rule) => :bad_value(parameter, rule)
+  }
+}
+
+pub fn Problem.message(self) -> Text {
+  match self {
+    :syntax(error) => error.message
+    :unknown(name) => "\"{name}\" isn't in the schema"
+    :old_name(name, replacement) => "{name} is an old name for {replacement}"
+    :bad_value(parameter, rule) =>
+      "{parameter.spelling} isn't allowed: {parameter.name()} takes {rule.description()}"
+    :init_arguments => "the schema doesn't allow arguments for init, after --"
+  }
+}
