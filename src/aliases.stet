@@ -1,0 +1,81 @@
+// Proposes a line in which old names have given way to their replacements. Nothing here is trusted
+// to make a valid line, since the approval module parses and checks the result afresh.
+import ./command_line { CommandLine, Parameter }
+import ./schema { Schema, key_of }
+
+pub type Action =
+  | rename
+  | drop      // The replacement is already on the line, with the same value.
+  | conflict  // The line gives the setting another value under another name, so this one stays.
+
+pub data Change { parameter: Parameter, replacement: Text, action: Action }
+
+pub data Rewrite { text: Text, changes: List<Change> }
+
+// One mention of a setting. The names are keys, so they can be compared.
+data Mention { written: Text, current: Text, value: Text? }
+
+fn mention_of(schema: Schema, parameter: Parameter) -> Mention {
+  written = key_of(parameter.name())
+  current = if schema.find(written) is some(:alias(name)) { key_of(name) } else { written }
+  Mention { written, current, value: parameter.value() }
+}
+
+// The kernel usually takes the last of a setting's values, and sometimes all of them, as with
+// `console`. So an alias is dropped only if there's a single value, when neither can change.
+fn action_for(alias: Mention, mentions: [Mention]) -> Action {
+  claim if result is :drop {
+    (any other in mentions {
+      other.written == alias.current and other.value == alias.value
+    })
+      and every other in mentions {
+        if other.current == alias.current { other.value == alias.value }
+      }
+  }
+
+  related = mentions.filter(other => other.current == alias.current)
+  if related.all(other => other.written == alias.written) { return :rename }
+  if related.any(other => other.value != alias.value) { return :conflict }
+  if related.any(other => other.written == alias.current) { :drop } else { :rename }
+}
+
+fn renamed(parameter: Parameter, name: Str) -> Parameter {
+  quote = if parameter.spelling.starts_with("\"") { "\"" } else { "" }
+  rest = parameter.spelling[quote.size + parameter.name().size..]
+  Parameter { ..parameter, spelling: "{quote}{name}{rest}" }
+}
+
+// A line that can't be parsed is left as it is.
+pub fn rewrite(schema: Schema, text: Str) -> Rewrite {
+  line = command_line.parse(text) catch _ { return Rewrite { text, changes: [] } }
+  mentions = line.kernel_parameters().map(parameter => mention_of(schema, parameter))
+  var parameters = List<Parameter>(), changes = List<Change>()
+  for index, parameter in line.kernel_parameters() {
+    some(:alias(replacement)) = schema.find(parameter.name()) else {
+      parameters.push(parameter)
+      continue
+    }
+
+    action = action_for(mentions[index], mentions)
+    changes.push(Change { parameter, replacement, action })
+    match action {
+      :rename => parameters.push(renamed(parameter, replacement))
+      :drop => {}
+      :conflict => parameters.push(parameter)
+    }
+  }
+
+  parameters.extend(line.parameters[line.kernel_count()..])
+
+  // If the first parameter was dropped, the new first one takes its place.
+  if not parameters.is_empty() { parameters[0].gap = line.parameters[0].gap }
+  Rewrite { text: CommandLine { parameters, ending: line.ending }.print(), changes }
+}
+
+pub fn Change.message(self) -> Text {
+  match @action {
+    :rename => "{@parameter.name()} is renamed to {@replacement}"
+    :drop => "{@parameter.spelling} is dropped, since {@replacement} already says the same"
+    :conflict => "{@parameter.spelling} is left for you to settle, since the line gives {@replacement} another value"
+  }
+}

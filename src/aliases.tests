@@ -1,0 +1,96 @@
+import ./approval
+
+const site = """
+  ro flag
+  read_only alias ro
+  new-name optional text
+  old_name alias new_name
+  oldest alias old_name
+  -- unchecked
+  """
+
+fn rewritten(text: Str) -> Text { rewrite(schema.parse(site), text).text }
+
+fn actions(text: Str) -> List<Action> {
+  rewrite(schema.parse(site), text).changes.map(change => change.action)
+}
+
+test "an alias is renamed in place, and keeps its quoting" {
+  expect rewritten(`read-only  old_name="a b" x `) == `ro  new_name="a b" x `
+  expect rewritten(`"oldest=a b" "read_only"`) == `"new_name=a b" "ro"`
+  expect rewritten("old_name=old_name old_name=2") == "new_name=old_name new_name=2"
+}
+
+test "an alias that repeats its replacement is dropped" {
+  expect rewritten(`old_name="1" ro new-name=1 read_only`) == "ro new-name=1"
+  expect actions("old_name=1 new_name=1") == [:drop]
+}
+
+test "an alias that disagrees with another name is left for the administrator" {
+  text = each(
+    "old_name=1 new_name=2",
+    "new_name=1 new_name=2 old_name=1",
+    "old_name=1 oldest=2",
+    "old_name new_name=",
+  )
+
+  expect rewritten(text) == text and actions(text).has(:conflict)
+  expect approval.judge(schema.parse(site), text) is :refused(_)
+}
+
+test "init's arguments, and a line that can't be parsed, are left alone" {
+  expect rewritten("read_only -- ro old_name") == "ro -- ro old_name"
+  expect rewritten(`read_only x="`) == `read_only x="`
+}
+
+table Name | text: Str {
+  current  | "new-name"
+  older    | "old_name"
+  oldest   | "oldest"
+  other    | "ro"
+}
+
+table Value | text: Str {
+  one       | "1"
+  spaced    | "a b"
+}
+
+type Quoting = around_value | around_all
+
+data Word { name: Name, value: Value?, quoting: Quoting }
+
+fn Word.spelling(self) -> Text {
+  some(value) = @value else return @name.text
+  if @name is :other { return @name.text }
+  match @quoting {
+    :around_value => "{@name.text}=\"{value.text}\""
+    :around_all => "\"{@name.text}={value.text}\""
+  }
+}
+
+// Every value that a line gives the renamed setting, under any name, without immediate repeats.
+fn values_given(text: Str) -> List<Text?> {
+  var found = List<Text?>()
+  for parameter in command_line.parse(text).parameters {
+    if parameter.name() != "ro" { found.push(parameter.value()) }
+  }
+
+  found.dedup()
+  found
+}
+
+test "a rewrite keeps every setting, and leaves an alias only where names disagree" (
+  words: List<Word>,
+) {
+  text = words.map(word => word.spelling()).join(" ")
+  after = rewritten(text)
+  expect values_given(after) == values_given(text)
+  expect after.count("ro") == text.count("ro")
+  expect rewritten(after) == after
+
+  named = words.filter(word => word.name is not :other)
+  is_disputed = named.any(a => named.any(b => a.name != b.name and a.value != b.value))
+  expect (approval.judge(schema.parse(site), after) is :refused(_)) == is_disputed
+  if not is_disputed { expect not after.contains("old") }
+  if is_disputed or not text.contains("old") { expect after == text }
+}
