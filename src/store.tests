@@ -1,0 +1,104 @@
+import system { FakeDisk }
+import ./schema
+
+const old_entry = "title: Linux\ncmdline: ro\n"
+const new_entry = "title: Linux\ncmdline: ro quiet\n"
+
+fn disk_with_entry() -> FakeDisk {
+  var disk = FakeDisk.new()
+  disk.files["boot/linux"] = copy old_entry.bytes
+  disk
+}
+
+with Fs, Disk, FileInfo, FileControl = disk_with_entry()
+
+fn add_quiet() -> Text {
+  :approved(line) = approval.judge(schema.parse("ro flag\nquiet flag"), "ro quiet") else {
+    panic("the schema allows this line")
+  }
+
+  replace_line("boot/linux", entry.parse(old_entry), line, "backups")
+}
+
+fn has(path: Str, contents: Str) -> Bool { Fs.files.get(path) == contents.bytes }
+
+test "the backup is written in full and synced before the entry is touched" {
+  expect add_quiet() == "backups/linux.1.bak"
+  expect has("boot/linux", new_entry) and has("backups/linux.1.bak", old_entry)
+
+  // A save drafts a hidden file, writes it, and publishes it under its real name.
+  expect Disk.draft_in_turn(name: "linux") called
+  expect before Disk.draft_in_turn(name: drafted) {
+    drafted != "linux".bytes
+      or (Disk.write_at(at: 0, data: old_entry) returned :done
+        and Disk.publish returned :done
+        and after Disk.publish returned _ { Disk.sync_yielding returned :done })
+  }
+
+  // Neither file gets its name until its bytes are synced.
+  expect Disk.publish.calls.size == 2
+  expect before Disk.publish {
+    after Disk.write_at returned _ { Disk.sync_yielding returned :done }
+  }
+}
+
+test "if any step of the backup fails, the entry is untouched" {
+  match each(0..5) {
+    0 => Fs.free_bytes = old_entry.size - 1
+    1 => Fs.files["backups"] = []
+    2 => Disk.draft_in_turn.answer_next(:failed(:denied))
+    3 => Disk.publish.answer_next(:failed(:other))
+    // The syncs are of the folder's name, the backup's bytes and the backup's name.
+    else => Disk.syncs_before_failure = each(0..3)
+  }
+
+  expect add_quiet() fails :not_backed_up(_)
+  expect has("boot/linux", old_entry)
+  expect Disk.draft_in_turn(name: "linux") never called
+}
+
+test "an entry that can't be written is left as it was" {
+  Fs.free_bytes = old_entry.size
+  expect add_quiet() fails :not_replaced(_)
+  expect has("boot/linux", old_entry)
+}
+
+test "a failure of the last sync isn't reported as success, or as no change" {
+  Disk.syncs_before_failure = 4
+  expect add_quiet() fails :in_doubt(_, "backups/linux.1.bak")
+}
+
+test "after a power cut the entry is the old one, or else the new one with a whole backup" {
+  changes = each(0..=20)
+  Disk.power_loss_after = changes
+  is_saved = {
+    _ = add_quiet()
+    true
+  } catch _ {
+    false
+  }
+
+  Disk.restart(each(0..10))
+
+  if changes == 20 { expect is_saved }  // So no change was left out.
+  if is_saved or not has("boot/linux", old_entry) {
+    expect has("boot/linux", new_entry) and has("backups/linux.1.bak", old_entry)
+  }
+
+  if Fs.files.has("backups/linux.1.bak") { expect has("backups/linux.1.bak", old_entry) }
+}
+
+test "an entry that has changed since it was read isn't replaced" {
+  Fs.files["boot/linux"] = copy "cmdline: rw\n".bytes
+  expect add_quiet() fails :changed
+  expect has("boot/linux", "cmdline: rw\n") and not Fs.files.has("backups/linux.1.bak")
+}
+
+test "an earlier backup is never overwritten" {
+  Fs.files["backups/linux.9.bak"] = copy "earlier".bytes
+  expect add_quiet() == "backups/linux.10.bak"
+  expect has("backups/linux.9.bak", "earlier")
+}
+
+expect next_backup_name("a", ["a.10.bak", "a.2.bak", "a.1.50.bak", "ab.70.bak", "a.90"])
+  == "a.11.bak"
