@@ -62,3 +62,10 @@ pub fn Problem.message(self) -> Text {
     :init_arguments => "the schema doesn't allow arguments for init, after --"
   }
 }
+
+pub fn Verdict.problems(self) -> List<Problem> {
+  match self {
+    :approved(_) => []
+    :refused(problems) => problems
+  }
+}

@@ -7,10 +7,7 @@ const site = """
   """
 
 fn messages(text: Str, schema_text: Str = site) -> List<Text> {
-  match judge(schema.parse(schema_text), text) {
-    :approved(_) => []
-    :refused(problems) => problems.map(problem => problem.message())
-  }
+  judge(schema.parse(schema_text), text).problems().map(problem => problem.message())
 }
 
 test "a line that the schema allows is approved, however it's quoted" {

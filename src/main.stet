@@ -1,22 +1,30 @@
-// bootparams checks a boot entry's kernel command line against a schema.
+// bootparams checks a boot entry's kernel command line against a schema, and rewrites it.
 import cli
 import io
-import printf
 import system
 import ./approval
 import ./entry { Entry }
+import ./review
 import ./schema { Schema }
+import ./store
 
 // Checks a boot entry's kernel parameters against a schema.
 type Command =
-  | check(entry: cli.File, CheckOptions)  // list the problems, and change nothing
+  | check(entry: cli.File, CheckOptions)      // list the problems, and change nothing
+  | rewrite(entry: cli.File, RewriteOptions)  // propose a line, and replace the entry if you agree
 
 data CheckOptions {
   schema: cli.File,  // the parameters and values that are allowed
 }
 
+data RewriteOptions {
+  schema: cli.File,   // the parameters and values that are allowed
+  backups: cli.File,  // where to keep a copy of the old entry
+}
+
 Command is cli.Cli
 CheckOptions is cli.Cli { schema as "--schema FILE" }
+RewriteOptions is cli.Cli { schema as "--schema FILE", backups as "--backups FOLDER" }
 
 // A file's contents can't be used.
 type BadInput { message: Text }
@@ -34,16 +42,37 @@ fn load_entry(path: Path) -> Entry {
 }
 
 fn check(schema_path: Path, entry_path: Path) -> u8 {
-  :refused(problems) =
-    approval.judge(load_schema(schema_path), load_entry(entry_path).line) else return 0
+  problems = approval.judge(load_schema(schema_path), load_entry(entry_path).line).problems()
+  for problem in problems { review.say("{entry_path}: {problem.message()}") }
+  if problems.is_empty() { 0 } else { 1 }
+}
 
-  io.with_stdout(
-    add => for problem in problems {
-      add(printf.replace_control_chars("{entry_path}: {problem.message()}") + "\n")
-    }
-  )
+fn rewrite(schema_path: Path, entry_path: Path, backups: Path) -> u8 {
+  site_schema = load_schema(schema_path)
+  original = load_entry(entry_path)
+  line = match review.decide(site_schema, original.line) {
+    :confirmed(approved) => approved
+    :needs_no_change => return 0
+    :declined => return report(1, "{entry_path} wasn't replaced")
+  }
 
-  1
+  backup = store.replace_line(entry_path, original, line, backups) catch failure {
+    return report_unsaved(entry_path, failure)
+  }
+
+  // This goes to standard error, so that a closed pipe can't make a saved change look failed.
+  report(0, "{entry_path} is replaced, and its backup is {backup}")
+}
+
+fn report_unsaved(path: Path, failure: store.SaveError) -> u8 {
+  match failure {
+    :changed => report(3, "{path} wasn't replaced, since it changed during the review")
+    :not_backed_up(e) =>
+      report(3, "{path} wasn't replaced, since its backup failed: {e.unquoted()}")
+    :not_replaced(e) => report(3, "{path} wasn't replaced: {e.unquoted()}")
+    :in_doubt(e, backup) =>
+      report(4, "{path} may or may not be replaced, and its backup is {backup}: {e.unquoted()}")
+  }
 }
 
 fn report(exit_code: u8, message: Str) -> u8 {
@@ -54,6 +83,7 @@ fn main() -> u8 {
   command = cli.read<Command>("bootparams") catch e { return cli.report(e) }
   match command {
     :check(file, options) => check(options.schema.path(), file.path())
+    :rewrite(file, options) => rewrite(options.schema.path(), file.path(), options.backups.path())
   } catch failure {
     match failure {
       BadInput(e) => report(2, e.message)

@@ -1,5 +1,5 @@
 // These tests run the real main on a simulated machine.
-import server/scenarios { CommandResult, run_command, write_file }
+import server/scenarios { CommandResult, read_file, run_command, start_command, write_file }
 
 const site_schema = """
   ro flag
@@ -49,5 +49,73 @@ test "input that can't be used exits with 2" with scenarios {
     expect run_command(check_command) == bad_input("boot/linux: it has no cmdline: line")
     write_file("schema", "ro flag\nro text\n")
     expect run_command(check_command) == bad_input("schema:2: ro is declared twice")
+  })
+}
+
+const rewrite_command = "rewrite boot/linux --schema schema --backups backups"
+
+fn is_untouched(line: Str) -> Bool {
+  read_file("boot/linux") == entry_with(line) and read_file("backups/linux.1.bak") is none
+}
+
+test "a confirmed line replaces the entry" with scenarios {
+  with_entry("ro\t\"verbosity=3\"", () => {
+    expect run_command(rewrite_command, input: each("y\n", " YES")) == CommandResult {
+      stdout: "Current:  ro\t\"verbosity=3\"\n"
+        + "Proposed: ro\t\"loglevel=3\"\n"
+        + "  note: verbosity is renamed to loglevel\n"
+        + "Replace the entry? [y]es, [n]o: ",
+      stderr: "bootparams: boot/linux is replaced, and its backup is backups/linux.1.bak\n",
+    }
+
+    expect read_file("boot/linux") == entry_with("ro\t\"loglevel=3\"")
+    expect read_file("backups/linux.1.bak") == entry_with("ro\t\"verbosity=3\"")
+  })
+}
+
+test "nothing is written without a yes" with scenarios {
+  with_entry("verbosity=3", () => {
+    expect run_command(rewrite_command, input: each("n\ny\n", "", "\nyep\n")).exit_code == 1
+    expect is_untouched("verbosity=3")
+  })
+}
+
+test "a line with a problem can't be confirmed" with scenarios {
+  line = each("verbosity=8", "verbosity=3 loglevel=4", "verbosity=3 rw", "verbosity=\"3")
+  with_entry(line, () => {
+    outcome = run_command(rewrite_command, input: "y\n")
+    expect outcome.exit_code == 1 and outcome.stdout.contains("  problem: ")
+    expect is_untouched(line)
+  })
+}
+
+test "a line that needs no change isn't written again" with scenarios {
+  with_entry("ro", () => {
+    expect run_command(rewrite_command, input: "y\n").exit_code == 0
+    expect is_untouched("ro")
+  })
+}
+
+test "a line that couldn't be shown isn't written" with scenarios {
+  with_entry("verbosity=3", () => {
+    process = start_command(rewrite_command, piped_input: "y\n".bytes)
+    process.close_output()
+    expect process.wait_for_exit(1m) == 2
+    expect is_untouched("verbosity=3")
+  })
+}
+
+test "a failed backup exits with 3" with scenarios {
+  with_entry("verbosity=3", () => {
+    outcome = run_command("rewrite boot/linux --schema schema --backups schema/x", input: "y\n")
+    expect outcome.exit_code == 3 and outcome.stderr.contains("since its backup failed")
+    expect is_untouched("verbosity=3")
+  })
+}
+
+test "there's a warning once the line is too long for common kernels" with scenarios {
+  size = each(2047, 2048)
+  with_entry("root=".pad_end(size, 'x'), () => {
+    expect run_command(rewrite_command).stdout.contains("warning") == (size == 2048)
   })
 }

@@ -24,6 +24,20 @@ printf 'title: Linux\ncmdline: ro verbosity="3"\n' > entry
 expect_exit 1 "$PROGRAM" check entry --schema schema
 expect_text out 'verbosity is an old name for loglevel'
 
+# The entry may be a link to another folder. It keeps its mode, and its backup is private.
+mkdir boot links
+cp entry boot/linux
+chmod 640 boot/linux
+ln -s ../boot/linux links/linux
+echo y | expect_exit 0 "$PROGRAM" rewrite --schema schema --backups=var/backups "$PWD/links/linux"
+printf 'title: Linux\ncmdline: ro loglevel="3"\n' | cmp - boot/linux
+cmp entry var/backups/linux.1.bak
+test -L links/linux
+test "$(stat -c %a boot/linux)" = 640
+test "$(stat -c %a var/backups/linux.1.bak)" = 600
+test "$(ls -A boot)" = linux
+expect_exit 0 "$PROGRAM" check boot/linux --schema schema
+
 expect_exit 2 "$PROGRAM" check missing --schema schema
 expect_text err 'no such file or folder'
 

@@ -1,0 +1,75 @@
+// Shows the administrator the proposed line, and asks what to do with it.
+import io
+import printf
+import system
+import ./aliases
+import ./approval { Approved, Verdict }
+import ./schema { Schema }
+
+pub type Decision = confirmed(Approved) | needs_no_change | declined
+
+table Answer | letter: Str | label: Str {
+  yes        | "y"         | "[y]es"
+  no         | "n"         | "[n]o"
+}
+
+// Each architecture has its own limit, so a longer line only gets a warning.
+const usual_max_line_bytes = 2047
+
+pub fn decide(schema: Schema, current: Str) -> Decision {
+  // The line is the one that was last shown, and the answer to that was yes.
+  claim if succeeds and result is :confirmed(line) {
+    last present(proposed: shown) returned :yes and shown == line.text
+  }
+
+  proposal = aliases.rewrite(schema, current)
+  verdict = approval.judge(schema, proposal.text)
+  match (present(current, proposal.text, proposal.changes, verdict), verdict) {
+    (:yes, :approved(line)) => :confirmed(line)
+    (:no, :approved(line)) if line.text == current => :needs_no_change
+    else => :declined
+  }
+}
+
+fn present(current: Str, proposed: Str, changes: [aliases.Change], verdict: Verdict) -> Answer {
+  say("Current:  {current}")
+  say("Proposed: {proposed}")
+  for change in changes { say("  note: {change.message()}") }
+  for problem in verdict.problems() { say("  problem: {problem.message()}") }
+  if proposed.size > usual_max_line_bytes {
+    say(
+      "  warning: the line has {proposed.size} bytes, and x86 and arm64 kernels read only the first {usual_max_line_bytes}"
+    )
+  }
+
+  if verdict is :refused(_) {
+    ask("This line can't be written.", [:no])
+  } else if proposed == current {
+    ask("The entry needs no change.", [:no])
+  } else {
+    ask("Replace the entry?", [:yes, :no])
+  }
+}
+
+// The end of the input counts as no. Any other answer, even a blank one, has to be given again.
+fn ask(question: Str, answers: [Answer]) -> Answer {
+  loop {
+    io.write_stdout("{question} {answers.map(answer => answer.label).join(", ")}: ")
+    line = io.read_stdin_line(system.no_limit) else {
+      say("")
+      return :no
+    }
+
+    typed = line.utf8_lossy().trim().lower_ascii()
+    for answer in answers {
+      if typed == answer.letter or typed == answer.name { return answer }
+    }
+  }
+}
+
+// Prints a line. What it quotes from a file can't move the cursor or reorder the text.
+pub fn say(line: Str) {
+  io.write_stdout(
+    line.split('\t').map(part => printf.replace_control_chars(part)).join("\t") + "\n"
+  )
+}
