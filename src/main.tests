@@ -64,7 +64,7 @@ test "a confirmed line replaces the entry" with scenarios {
       stdout: "Current:  ro\t\"verbosity=3\"\n"
         + "Proposed: ro\t\"loglevel=3\"\n"
         + "  note: verbosity is renamed to loglevel\n"
-        + "Replace the entry? [y]es, [n]o: ",
+        + "Replace the entry? [y]es, [e]dit, [n]o: ",
       stderr: "bootparams: boot/linux is replaced, and its backup is backups/linux.1.bak\n",
     }
 
@@ -117,5 +117,13 @@ test "there's a warning once the line is too long for common kernels" with scena
   size = each(2047, 2048)
   with_entry("root=".pad_end(size, 'x'), () => {
     expect run_command(rewrite_command).stdout.contains("warning") == (size == 2048)
+  })
+}
+
+test "without an editor the review goes on" with scenarios {
+  with_entry("verbosity=3", () => {
+    outcome = run_command(rewrite_command, input: "e\ny\n")
+    expect outcome.stdout.contains("The line wasn't edited: set VISUAL or EDITOR")
+    expect read_file("boot/linux") == entry_with("loglevel=3")
   })
 }

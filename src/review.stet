@@ -4,14 +4,20 @@ import printf
 import system
 import ./aliases
 import ./approval { Approved, Verdict }
+import ./editor
 import ./schema { Schema }
 
 pub type Decision = confirmed(Approved) | needs_no_change | declined
 
-table Answer | letter: Str | label: Str {
-  yes        | "y"         | "[y]es"
-  no         | "n"         | "[n]o"
+table Answer | word: Str {
+  yes        | "yes"
+  revise     | "edit"
+  no         | "no"
 }
+
+fn Answer.letter(self) -> Str { @word[..1] }
+
+fn Answer.label(self) -> Text { "[{@letter()}]{@word[1..]}" }
 
 // Each architecture has its own limit, so a longer line only gets a warning.
 const usual_max_line_bytes = 2047
@@ -22,12 +28,25 @@ pub fn decide(schema: Schema, current: Str) -> Decision {
     last present(proposed: shown) returned :yes and shown == line.text
   }
 
-  proposal = aliases.rewrite(schema, current)
-  verdict = approval.judge(schema, proposal.text)
-  match (present(current, proposal.text, proposal.changes, verdict), verdict) {
-    (:yes, :approved(line)) => :confirmed(line)
-    (:no, :approved(line)) if line.text == current => :needs_no_change
-    else => :declined
+  var draft: Text = current
+  loop {
+    proposal = aliases.rewrite(schema, draft)
+    verdict = approval.judge(schema, proposal.text)
+    match (present(current, proposal.text, proposal.changes, verdict), verdict) {
+      (:yes, :approved(line)) => return :confirmed(line)
+      (:revise, _) => {
+        problems = verdict.problems().map(problem => problem.message())
+        _ = {
+          draft = editor.edit_line(proposal.text, problems)
+        } catch e {
+          say("The line wasn't edited: {e.message}")
+        }
+
+        say("")
+      }
+      (:no, :approved(line)) if line.text == current => return :needs_no_change
+      else => return :declined
+    }
   }
 }
 
@@ -43,18 +62,18 @@ fn present(current: Str, proposed: Str, changes: [aliases.Change], verdict: Verd
   }
 
   if verdict is :refused(_) {
-    ask("This line can't be written.", [:no])
+    ask("This line can't be written.", [:revise, :no])
   } else if proposed == current {
-    ask("The entry needs no change.", [:no])
+    ask("The entry needs no change.", [:revise, :no])
   } else {
-    ask("Replace the entry?", [:yes, :no])
+    ask("Replace the entry?", [:yes, :revise, :no])
   }
 }
 
 // The end of the input counts as no. Any other answer, even a blank one, has to be given again.
 fn ask(question: Str, answers: [Answer]) -> Answer {
   loop {
-    io.write_stdout("{question} {answers.map(answer => answer.label).join(", ")}: ")
+    io.write_stdout("{question} {answers.map(answer => answer.label()).join(", ")}: ")
     line = io.read_stdin_line(system.no_limit) else {
       say("")
       return :no
@@ -62,7 +81,7 @@ fn ask(question: Str, answers: [Answer]) -> Answer {
 
     typed = line.utf8_lossy().trim().lower_ascii()
     for answer in answers {
-      if typed == answer.letter or typed == answer.name { return answer }
+      if typed == answer.letter() or typed == answer.word { return answer }
     }
   }
 }

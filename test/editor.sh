@@ -1,0 +1,46 @@
+#!/bin/sh
+# Edits the proposed line with real child processes as the editor.
+set -eu
+unset VISUAL
+mkdir drafts
+export TMPDIR="$PWD/drafts"
+printf 'ro flag\nloglevel int 0..7\nverbosity alias loglevel\n' > schema
+
+# review LINE EDITOR ANSWERS CODE: reviews a new entry with that line, and checks the exit code.
+review() {
+  printf 'title: Linux\ncmdline: %s\n' "$1" > entry
+  code=0
+  printf '%b' "$3" | EDITOR=$2 "$PROGRAM" rewrite entry --schema schema --backups backups \
+    > out 2>&1 || code=$?
+  [ "$code" = "$4" ] || { echo "with $2, expected exit code $4, but got $code: $(cat out)"; exit 1; }
+}
+
+expect_line() { printf 'title: Linux\ncmdline: %s\n' "$1" | diff - entry; }
+
+# The editor gets the proposed line and its problems, and the mended line is shown and written.
+review 'ro verbosity="9"' 'sed -i -e "w seen" -e s/9/7/' 'e\ny\n' 0
+grep -qx 'ro loglevel="9"' seen
+grep -q '^# problem: loglevel="9" isn.t allowed' seen
+grep -qx 'Proposed: ro loglevel="7"' out
+expect_line 'ro loglevel="7"'
+
+# An edit is checked like any other line, and an alias in it is replaced.
+review 'loglevel=3' 'sed -i s/3/8/' 'e\ny\n' 1
+expect_line 'loglevel=3'
+review 'loglevel=3' 'sed -i "1s/$/ verbosity=4/"' 'e\ny\n' 1
+expect_line 'loglevel=3'
+review 'ro' 'sed -i "1s/$/ verbosity=4/"' 'e\ny\n' 0
+expect_line 'ro loglevel=4'
+
+# An edit can't add a line to the entry, and isn't written without a yes.
+review 'ro' 'sed -i "1a loglevel=1"' 'e\ny\n' 0
+expect_line 'ro loglevel=1'
+review 'loglevel=3' 'sed -i s/3/4/' 'e\nn\n' 1
+expect_line 'loglevel=3'
+test -z "$(ls -A drafts)"
+
+# What a failing editor saved isn't used, and isn't thrown away.
+review 'verbosity=3' 'sh -c "sed -i s/3/5/ \$0; exit 1"' 'e\ny\n' 0
+expect_line 'loglevel=3'
+grep -q 'the editor exited with 1, and what you saved is in' out
+grep -rqx 'loglevel=5' drafts
