@@ -12,11 +12,13 @@ pub type Problem =
   | init_arguments
 
 pub type Approved { pub readonly text: Text }
+  // It can't end the entry's line early, and so add a line of its own.
+  claim every byte in @text.bytes { byte >= ' ' or byte == '\t' }
 
 pub type Verdict = approved(Approved) | refused(List<Problem>)
 
 // Each of the kernel's parameters has its current name and a value that its rule allows.
-pub spec fn conforms(schema: Schema, line: CommandLine) -> Bool {
+spec fn conforms(schema: Schema, line: CommandLine) -> Bool {
   (schema.allows_init_arguments
       or every parameter in line.parameters { not parameter.is_separator() })
     and every parameter in line.kernel_parameters() {
@@ -24,14 +26,13 @@ pub spec fn conforms(schema: Schema, line: CommandLine) -> Bool {
     }
 }
 
-pub fn judge(schema: Schema, text: Str) -> Verdict {
-  claim if command_line.parse(text) returns line {
-    (result is :approved(_)) == conforms(schema, line)
-  }
+pub spec fn is_allowed(schema: Schema, text: Str) -> Bool {
+  command_line.parse(text) returns line and conforms(schema, line)
+}
 
-  claim if result is :approved(approved) {
-    approved.text == text and command_line.parse(text) succeeds
-  }
+pub fn judge(schema: Schema, text: Str) -> Verdict {
+  claim (result is :approved(_)) == is_allowed(schema, text)
+  claim if result is :approved(approved) { approved.text == text }
 
   line = command_line.parse(text) catch e { return :refused([:syntax(e)]) }
   var problems = line.kernel_parameters().filter_map(parameter => problem_with(schema, parameter))

@@ -51,6 +51,10 @@ fn end_of_word(text: Str, start: Size) -> Size {
     start < result <= text.size and is_one_word(text.bytes[start..result])
   }
 
+  claim if succeeds {
+    every byte in text.bytes[start..result] { not is_control(byte) }
+  }
+
   claim if succeeds and result < text.size { is_blank(text[result]) }
 
   var is_quoted = false
@@ -76,6 +80,10 @@ const blanks = ascii_set(" \t")
 pub fn parse(text: Str) -> CommandLine {
   claim if succeeds {
     spelled_out(result.parameters) + result.ending.bytes == text.bytes
+  }
+
+  claim if succeeds {
+    every byte in text.bytes { not is_control(byte) }
   }
 
   // The text is cut at every blank that's outside quotes, and nowhere else.

@@ -2,11 +2,30 @@
 import cli
 import io
 import system
+import user
 import ./approval
 import ./entry { Entry }
 import ./review
 import ./schema { Schema }
 import ./store
+
+// An entry is only given a line that was confirmed, and that the schema allows.
+claim before store.replace_line(line: line) {
+  last review.decide returned :confirmed(confirmed) and confirmed == line
+}
+
+claim before store.replace_line(line: line) {
+  last load_schema returned site_schema and approval.is_allowed(site_schema, line.text)
+}
+
+// What's backed up, and kept around the new line, is all that was read from that entry.
+claim before store.replace_line(path, original, _, _) {
+  any io.read(source, _) returned contents {
+    source == path and contents == original.before + original.line.bytes + original.after
+  }
+}
+
+claim never uses files except [files.read, store.replace_line, user.any_editor]
 
 // Checks a boot entry's kernel parameters against a schema.
 type Command =

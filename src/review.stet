@@ -28,6 +28,8 @@ pub fn decide(schema: Schema, current: Str) -> Decision {
     last present(proposed: shown) returned :yes and shown == line.text
   }
 
+  claim if succeeds and result is :confirmed(line) { approval.is_allowed(schema, line.text) }
+
   var draft: Text = current
   loop {
     proposal = aliases.rewrite(schema, draft)
