@@ -25,7 +25,7 @@ claim before store.replace_line(path, original, _, _) {
   }
 }
 
-claim never uses files except [files.read, store.replace_line, user.any_editor]
+claim never uses files except [files.read, store.replace_line, io.sync_parent, user.any_editor]
 
 // Checks a boot entry's kernel parameters against a schema.
 type Command =
@@ -71,7 +71,13 @@ fn rewrite(schema_path: Path, entry_path: Path, backups: Path) -> u8 {
   original = load_entry(entry_path)
   line = match review.decide(site_schema, original.line) {
     :confirmed(approved) => approved
-    :needs_no_change => return 0
+    :needs_no_change => {
+      store.sync_entry(entry_path) catch e {
+        return report(4, "{entry_path} may not be safely on the disk: {e.unquoted()}")
+      }
+
+      return 0
+    }
     :declined => return report(1, "{entry_path} wasn't replaced")
   }
 

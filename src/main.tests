@@ -1,5 +1,8 @@
 // These tests run the real main on a simulated machine.
-import server/scenarios { CommandResult, read_file, run_command, start_command, write_file }
+import sim
+import server/scenarios {
+  CommandResult, check_concurrent, power_loss, read_file, run_command, start_command, write_file,
+}
 
 const site_schema = """
   ro flag
@@ -125,5 +128,81 @@ test "without an editor the review goes on" with scenarios {
     outcome = run_command(rewrite_command, input: "e\ny\n")
     expect outcome.stdout.contains("The line wasn't edited: set VISUAL or EDITOR")
     expect read_file("boot/linux") == entry_with("loglevel=3")
+  })
+}
+
+test "whatever fails, the entry is the old one, or the new one with a whole backup" with scenarios {
+  with_entry("verbosity=3", () => {
+    outcome = simulate(() => run_command(rewrite_command, input: "y\n"))
+    if each(false, true) { power_loss() }
+
+    backup = read_file("backups/linux.1.bak")
+    is_replaced = read_file("boot/linux") != entry_with("verbosity=3")
+    if is_replaced { expect read_file("boot/linux") == entry_with("loglevel=3") }
+    if is_replaced or backup is not none { expect backup == entry_with("verbosity=3") }
+    if outcome.exit_code == 0 { expect is_replaced }
+    if outcome.exit_code is 1..=3 { expect not is_replaced }
+
+    // Nothing that was left behind stops the next run.
+    expect run_command(rewrite_command, input: "y\n").exit_code == 0
+    expect read_file("boot/linux") == entry_with("loglevel=3")
+  })
+}
+
+test "a run that finds nothing to change makes an earlier run's change last" with scenarios {
+  with_entry("verbosity=3", () => {
+    faults = "error(Disk.sync_yielding, 5, failed(other)), late_power_loss(after_failed_sync, 1)"
+    expect simulate(replay: faults, () => run_command(rewrite_command, input: "y\n")).exit_code == 4
+    expect run_command(rewrite_command).exit_code == 0
+    power_loss()
+    expect read_file("boot/linux") == entry_with("loglevel=3")
+  })
+}
+
+test "two commands at once act as if one ran after the other" with scenarios {
+  same_name = "rewrite other/linux --schema schema --backups backups"
+  second = each(rewrite_command, same_name, check_command)
+  with_entry("verbosity=3", () => {
+    write_file("other/linux", entry_with("verbosity=4"))
+    check_concurrent(
+      rewrite_command,
+      second,
+      busy: ["changed during the review"],
+      first_input: "y\n",
+      second_input: "y\n",
+    )
+  })
+}
+
+test "a change that's made during the review isn't overwritten" with scenarios {
+  with_entry("verbosity=3", () => {
+    process = start_command(rewrite_command)
+    scenarios.wait_for(1m, () => process.stdout().contains("Replace the entry?"))
+    write_file("boot/linux", entry_with("ro"))
+    process.type_text("y\n")
+    expect process.wait_for_exit(1m) == 3
+    expect is_untouched("ro")
+  })
+}
+
+test "a change that's made during the backup isn't overwritten" with scenarios {
+  with_entry("verbosity=3", () => {
+    operation = each(1..=60)
+    (outcome, is_changed) = sim.pause_at_file_operation(
+      operation,
+      1m,
+      () => run_command(rewrite_command, input: "y\n"),
+      _ => {
+        is_backing_up = read_file("backups/linux.1.bak") is none
+        if is_backing_up { write_file("boot/linux", entry_with("ro")) }
+        is_backing_up
+      },
+    )
+
+    if operation == 60 { expect is_changed is none }  // So no operation was left out.
+    if is_changed == true {
+      expect read_file("boot/linux") == entry_with("ro")
+      expect outcome.exit_code == if outcome.stdout.contains("needs no change") { 0 } else { 3 }
+    }
   })
 }

@@ -1,5 +1,6 @@
 // Replaces a boot entry, once its backup is safely on the disk. Nothing else writes to an entry.
 import file_changes { Snapshot }
+import file_details
 import io
 import system
 import ./approval { Approved }
@@ -52,6 +53,10 @@ pub fn replace_line(path: Path, entry: Entry, line: Approved, backups: Path) -> 
 
   backup
 }
+
+// A run that was killed, or whose last sync failed, may have replaced the entry only in memory. So
+// call this before saying that an entry needs no change.
+pub fn sync_entry(path: Path) { io.sync_parent(file_details.resolve_link(path)) }
 
 fn lock_folder(folder: Path) -> io.Lock {
   io.make_folders(folder)

@@ -37,6 +37,7 @@ test "$(stat -c %a boot/linux)" = 640
 test "$(stat -c %a var/backups/linux.1.bak)" = 600
 test "$(ls -A boot)" = linux
 expect_exit 0 "$PROGRAM" check boot/linux --schema schema
+echo n | expect_exit 0 "$PROGRAM" rewrite links/linux --schema schema --backups var/backups
 
 expect_exit 2 "$PROGRAM" check missing --schema schema
 expect_text err 'no such file or folder'
