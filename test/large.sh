@@ -1,0 +1,19 @@
+#!/bin/sh
+# Rewrites a line far longer than a kernel reads, in a large entry, against a large schema.
+set -eu
+
+seq 50000 | sed 's/.*/new& int 0..&\nold& alias new&/' > schema
+
+entry_with_names() {
+  seq 500000 | sed 's/^/note: /'
+  printf 'cmdline:'
+  seq 3000 | sed "s/.*/ $1&=\"&\"/" | tr -d '\n'
+  printf '\ninitrd: /initrd.img'
+}
+
+entry_with_names old > entry
+echo y | "$PROGRAM" rewrite entry --schema schema --backups backups > out
+grep -q warning out
+entry_with_names new | cmp - entry
+entry_with_names old | cmp - backups/entry.1.bak
+"$PROGRAM" check entry --schema schema
