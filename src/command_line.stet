@@ -52,7 +52,7 @@ fn end_of_word(text: Str, start: Size) -> Size {
   }
 
   claim if succeeds {
-    every byte in text.bytes[start..result] { not is_control(byte) }
+    every i in start..result { not is_control(text[i]) }
   }
 
   claim if succeeds and result < text.size { is_blank(text[result]) }
@@ -60,9 +60,6 @@ fn end_of_word(text: Str, start: Size) -> Size {
   var is_quoted = false
   for at in start..text.size {
     invariant is_quoted == has_open_quote(text.bytes[start..at])
-    invariant every i in start..at {
-      if is_blank(text[i]) { has_open_quote(text.bytes[start..i]) }
-    }
 
     byte = text[at]
     if is_blank(byte) and not is_quoted { return at }
@@ -83,7 +80,7 @@ pub fn parse(text: Str) -> CommandLine {
   }
 
   claim if succeeds {
-    every byte in text.bytes { not is_control(byte) }
+    every i in 0..text.size { not is_control(text[i]) }
   }
 
   // The text is cut at every blank that's outside quotes, and nowhere else.
@@ -97,10 +94,17 @@ pub fn parse(text: Str) -> CommandLine {
 
   var parameters = List<Parameter>(), at: Size = 0
   loop {
+    // What has been read so far is spelled out exactly.
     invariant at <= text.size and spelled_out(parameters) == text.bytes[..at]
+
+    // This and the step below save a long search.
+    invariant every i in 0..at { not is_control(text[i]) }
     invariant parameters.is_empty() or at == text.size or is_blank(text[at])
 
     start = text.skip(at, blanks)
+
+    // Blanks aren't control characters.
+    prove every i in 0..start { not is_control(text[i]) }
     if start == text.size { return CommandLine { parameters, ending: text[at..] } }
     end = end_of_word(text, start)
     parameters.push(Parameter { gap: text[at..start], spelling: text[start..end] })
@@ -112,9 +116,7 @@ pub fn CommandLine.print(self) -> Text {
   claim result.bytes == spelled_out(@parameters) + @ending.bytes
 
   var text = ""
-  for index, parameter in @parameters {
-    invariant text.bytes == spelled_out(@parameters[..index])
-
+  for parameter in @parameters {
     text.add(parameter.gap)
     text.add(parameter.spelling)
   }
