@@ -8,6 +8,10 @@
   doesn't allow it and it may be a typo.
 - **Which wins when an old name and its replacement have different values?** Neither. The
   administrator has to settle it by editing the line.
+- **Should what follows `--` be checked?** It belongs to init, so we neither check nor rename it, and
+  refuse it unless the schema says `-- unchecked`. Rules 2 and 3 are about what comes before it.
+- **Should a line that's too long for the kernel be refused?** The limit depends on the
+  architecture, so the review only warns, above 2,047 bytes.
 
 ## Rules that must always hold
 1. A command line that is read and printed again has my parameters, in my order, with my quoting.
@@ -19,3 +23,23 @@
 5. After a crash my entry is the old one or the new one, and never a part of either.
 6. Nothing is written but the line that I saw and confirmed. The rest of my entry stays as it was,
    and so does a change that somebody made while I was reviewing.
+
+## Other rules
+- As in the kernel, `-` and `_` are the same in a name, and capitals matter.
+- A parameter may be repeated, as `console` often is, and each of its values is checked.
+- An alias is renamed where it stands, to the newest name if there's a chain of them. It's dropped
+  if its replacement is already on the line and all their values are the same, apart from quoting.
+- An integer fits in 64 signed bits, and has no leading zero, plus sign or suffix such as `M`.
+- A line is refused if it has an unclosed quote, an ASCII control character other than a tab, or,
+  outside quotes, a character with the byte A0 (such as "à"), which the kernel takes for a blank.
+- The command line has to be UTF-8. The entry's other lines needn't be.
+- A schema is refused if it declares a name twice, or has an alias that leads to no parameter.
+- The end of the input counts as no. An answer that wasn't offered, or a blank one, is asked again.
+- If the editor fails, the proposed line stays as it was, and anything it saved is kept in a file
+  that the review names.
+- An entry that needs no change is synced, but isn't written or backed up.
+- The backup folder is made if it's missing. A backup has mode 0600, and is never overwritten or
+  deleted. Entries with the same file name share a folder's numbering.
+- A replaced entry keeps its mode. If it's a symbolic link, the file that it leads to is replaced.
+- A crash may leave a hidden file ending in `.saving~` beside the entry or the backup, until the
+  next save of that file.
