@@ -34,6 +34,8 @@
   outside quotes, a character with the byte A0 (such as "à"), which the kernel takes for a blank.
 - The command line has to be UTF-8. The entry's other lines needn't be.
 - A schema is refused if it declares a name twice, or has an alias that leads to no parameter.
+- The review shows a character that could move the cursor or reorder the text as U+FFFD. The entry
+  gets the character itself.
 - The end of the input counts as no. An answer that wasn't offered, or a blank one, is asked again.
 - If the editor fails, the proposed line stays as it was, and anything it saved is kept in a file
   that the review names.

@@ -76,6 +76,24 @@ test "a confirmed line replaces the entry" with scenarios {
   })
 }
 
+test "the review shows all of a line, however long it is" with scenarios {
+  padding = "root=".pad_end(each(400, 5000), 'x')
+  with_entry("{padding} verbosity=3", () => {
+    shown = run_command(rewrite_command, input: "y\n").stdout.lines()
+    expect shown[0] == "Current:  {padding} verbosity=3"
+    expect shown[1] == "Proposed: {padding} loglevel=3"
+    expect read_file("boot/linux") == entry_with("{padding} loglevel=3")
+  })
+}
+
+test "a character that could disguise the line is shown as a mark" with scenarios {
+  with_entry("root=é\u{202e}\u{9b}\tverbosity=3", () => {
+    shown = run_command(rewrite_command, input: "y\n").stdout.lines()
+    expect shown[1] == "Proposed: root=é\u{fffd}\u{fffd}\tloglevel=3"
+    expect read_file("boot/linux") == entry_with("root=é\u{202e}\u{9b}\tloglevel=3")
+  })
+}
+
 test "nothing is written without a yes" with scenarios {
   with_entry("verbosity=3", () => {
     expect run_command(rewrite_command, input: each("n\ny\n", "", "\nyep\n")).exit_code == 1

@@ -1,6 +1,5 @@
 // Shows the administrator the proposed line, and asks what to do with it.
 import io
-import printf
 import system
 import ./aliases
 import ./approval { Approved, Verdict }
@@ -53,6 +52,13 @@ pub fn decide(schema: Schema, current: Str) -> Decision {
 }
 
 fn present(current: Str, proposed: Str, changes: [aliases.Change], verdict: Verdict) -> Answer {
+  // The whole line is printed before the question, and the answer is the one that was given to it.
+  claim before ask {
+    any say(line) returned _ { line == "Proposed: {proposed}" }
+  }
+
+  claim if succeeds { last ask returned answer and answer == result }
+
   say("Current:  {current}")
   say("Proposed: {proposed}")
   for change in changes { say("  note: {change.message()}") }
@@ -72,8 +78,17 @@ fn present(current: Str, proposed: Str, changes: [aliases.Change], verdict: Verd
   }
 }
 
+spec fn means_yes(line: [u8]) -> Bool {
+  typed = line.utf8_lossy().trim().lower_ascii()
+  typed == "y".bytes or typed == "yes".bytes
+}
+
 // The end of the input counts as no. Any other answer, even a blank one, has to be given again.
 fn ask(question: Str, answers: [Answer]) -> Answer {
+  claim if succeeds and result is :yes {
+    last io.read_stdin_line returned some(line) and means_yes(line)
+  }
+
   loop {
     io.write_stdout("{question} {answers.map(answer => answer.label()).join(", ")}: ")
     line = io.read_stdin_line(system.no_limit) else {
@@ -90,7 +105,25 @@ fn ask(question: Str, answers: [Answer]) -> Answer {
 
 // Prints a line. What it quotes from a file can't move the cursor or reorder the text.
 pub fn say(line: Str) {
-  io.write_stdout(
-    line.split('\t').map(part => printf.replace_control_chars(part)).join("\t") + "\n"
-  )
+  claim if succeeds {
+    any io.write_stdout(printed) returned _ { printed == printable(line).bytes + ['\n'] }
+  }
+
+  io.write_stdout(printable(line) + "\n")
+}
+
+spec fn shown_as(c: Char) -> Char {
+  if c.is_unsafe_to_print() and c != '\t' { '\u{fffd}' } else { c }
+}
+
+fn printable(line: Str) -> Text {
+  // Every character is there, as itself or as a mark that stands for an unsafe one.
+  claim result.bytes == line.chars.remaining().flat_map(c => "{shown_as(c)}".bytes)
+
+  var text = ""
+  for c in line.char_list() {
+    text.push_char(if c == '\t' or not c.is_unsafe_to_print() { c } else { '\u{fffd}' })
+  }
+
+  text
 }

@@ -14,6 +14,8 @@ entry_with_names() {
 entry_with_names old > entry
 echo y | "$PROGRAM" rewrite entry --schema schema --backups backups > out
 grep -q warning out
+sed -n 's/^Proposed:/cmdline:/p' out > shown
+grep '^cmdline:' entry | cmp - shown
 entry_with_names new | cmp - entry
 entry_with_names old | cmp - backups/entry.1.bak
 "$PROGRAM" check entry --schema schema
