@@ -8,6 +8,11 @@ pub data NotEdited { message: Text }
 
 // `problems` are shown as comments, since a full-screen editor hides the review.
 pub fn edit_line(line: Str, problems: [Text]) -> Text {
+  claim before user.any_editor(draft, _, _) { draft == draft_of(line, problems) }
+  claim if succeeds {
+    last user.any_editor returned :saved(draft) and result == line_of(draft)
+  }
+
   outcome = user.any_editor(draft_of(line, problems), io.temp_folder(), ".txt") catch e {
     fail NotEdited { message: e.unquoted() }
   }
@@ -43,7 +48,7 @@ fn line_of(draft: Str) -> Text {
 }
 
 test "a draft that isn't changed gives back its line" {
-  line = each("", "ro  a=\"b  c\"\td", "#odd ro", "a=1 #2")
+  line = each("", "ro  a=\"b  c\"\td", "#odd ro", "a=1 #2", "a=".pad_end(5000, 'x'))
   expect line_of(draft_of(line, ["one", "two"])) == line
 }
 

@@ -18,6 +18,11 @@ claim before store.replace_line(line: line) {
   last load_schema returned site_schema and approval.is_allowed(site_schema, line.text)
 }
 
+// The review was of that entry's own line.
+claim before store.replace_line(entry: original) {
+  last review.decide(current: reviewed) returned _ and reviewed == original.line
+}
+
 // What's backed up, and kept around the new line, is all that was read from that entry.
 claim before store.replace_line(path, original, _, _) {
   any io.read(source, _) returned contents {

@@ -29,6 +29,23 @@ pub fn decide(schema: Schema, current: Str) -> Decision {
 
   claim if succeeds and result is :confirmed(line) { approval.is_allowed(schema, line.text) }
 
+  // No edit is lost. The editor is given the line that was last shown.
+  claim before editor.edit_line(line, _) {
+    last present(proposed: shown) returned :revise and shown == line
+  }
+
+  // What's shown comes from the entry at first, and then from each edit. After an edit that failed,
+  // it's what was shown before.
+  claim before present(proposed: proposed) {
+    if editor.edit_line never called {
+      proposed == aliases.rewrite(schema, current).text
+    } else if last editor.edit_line returned _ {
+      last editor.edit_line returned edited and proposed == aliases.rewrite(schema, edited).text
+    } else {
+      last present(proposed: shown) returned _ and proposed == shown
+    }
+  }
+
   var draft: Text = current
   loop {
     proposal = aliases.rewrite(schema, draft)

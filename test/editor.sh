@@ -37,6 +37,20 @@ review 'ro' 'sed -i "1a loglevel=1"' 'e\ny\n' 0
 expect_line 'ro loglevel=1'
 review 'loglevel=3' 'sed -i s/3/4/' 'e\nn\n' 1
 expect_line 'loglevel=3'
+
+# A second edit starts from the first.
+review 'verbosity=3' 'sed -i "1s/$/ ro/"' 'e\ne\ny\n' 0
+expect_line 'loglevel=3 ro ro'
+
+# An editor that fails doesn't undo an earlier edit. This one fails the second time.
+review 'verbosity=3' 'sh -c "grep -q =3 \$0 && sed -i s/3/5/ \$0"' 'e\ne\ny\n' 0
+grep -q "The line wasn't edited: the editor exited with 1$" out
+expect_line 'loglevel=5'
+
+# A line that an edit has put back as it was isn't written.
+review 'loglevel=3' 'sed -i y/34/43/' 'e\ne\ny\n' 0
+grep -q 'needs no change' out
+expect_line 'loglevel=3'
 test -z "$(ls -A drafts)"
 
 # What a failing editor saved isn't used, and isn't thrown away.
@@ -44,3 +58,8 @@ review 'verbosity=3' 'sh -c "sed -i s/3/5/ \$0; exit 1"' 'e\ny\n' 0
 expect_line 'loglevel=3'
 grep -q 'the editor exited with 1, and what you saved is in' out
 grep -rqx 'loglevel=5' drafts
+
+# Nor does it undo an earlier edit.
+review 'verbosity=3' 'sh -c "sed -i y/35/57/ \$0; grep -q =5 \$0"' 'e\ne\ny\n' 0
+expect_line 'loglevel=5'
+grep -rqx 'loglevel=7' drafts
