@@ -30,7 +30,13 @@ claim before store.replace_line(path, original, _, _) {
   }
 }
 
-claim never uses files except [files.read, store.replace_line, io.sync_parent, user.any_editor]
+claim never uses files except [
+  files.read,
+  store.replace_line,
+  io.sync,
+  io.sync_parent,
+  user.any_editor,
+]
 
 // Checks a boot entry's kernel parameters against a schema.
 type Command =
@@ -66,6 +72,8 @@ fn load_entry(path: Path) -> Entry {
 }
 
 fn check(schema_path: Path, entry_path: Path) -> u8 {
+  claim never uses files except [files.read]
+
   problems = approval.judge(load_schema(schema_path), load_entry(entry_path).line).problems()
   for problem in problems { review.say("{entry_path}: {problem.message()}") }
   if problems.is_empty() { 0 } else { 1 }

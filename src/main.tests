@@ -161,9 +161,13 @@ test "whatever fails, the entry is the old one, or the new one with a whole back
     if outcome.exit_code == 0 { expect is_replaced }
     if outcome.exit_code is 1..=3 { expect not is_replaced }
 
-    // Nothing that was left behind stops the next run.
+    // Nothing that was left behind stops the next run, whose entry and backup both last.
     expect run_command(rewrite_command, input: "y\n").exit_code == 0
     expect read_file("boot/linux") == entry_with("loglevel=3")
+    power_loss()
+    expect read_file("boot/linux") == entry_with("loglevel=3")
+    newest = read_file("backups/linux.2.bak") else read_file("backups/linux.1.bak")
+    expect newest == entry_with("verbosity=3")
   })
 }
 
@@ -174,6 +178,15 @@ test "a run that finds nothing to change makes an earlier run's change last" wit
     expect run_command(rewrite_command).exit_code == 0
     power_loss()
     expect read_file("boot/linux") == entry_with("loglevel=3")
+  })
+}
+
+test "an entry that needs no change, but can't be synced, exits with 4" with scenarios {
+  with_entry("ro", () => {
+    syncs = each(0, 1)
+    scenarios.main_host().edit_disk(disk => { disk.syncs_before_failure = syncs })
+    outcome = run_command(rewrite_command)
+    expect outcome.exit_code == 4 and outcome.stderr.contains("may not be safely on the disk")
   })
 }
 

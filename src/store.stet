@@ -54,9 +54,13 @@ pub fn replace_line(path: Path, entry: Entry, line: Approved, backups: Path) -> 
   backup
 }
 
-// A run that was killed, or whose last sync failed, may have replaced the entry only in memory. So
-// call this before saying that an entry needs no change.
-pub fn sync_entry(path: Path) { io.sync_parent(file_details.resolve_link(path)) }
+// A run that was killed, or whose last sync failed, may have replaced the entry only in memory, and
+// so may a `cp` of a backup. So call this before saying that an entry needs no change.
+pub fn sync_entry(path: Path) {
+  file = file_details.resolve_link(path)
+  io.sync(file)
+  io.sync_parent(file)
+}
 
 fn lock_folder(folder: Path) -> io.Lock {
   io.make_folders(folder)

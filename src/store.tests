@@ -88,6 +88,37 @@ test "after a power cut the entry is the old one, or else the new one with a who
   if Fs.files.has("backups/linux.1.bak") { expect has("backups/linux.1.bak", old_entry) }
 }
 
+// Returns the entry's own path, or that of a link which leads to it from another folder.
+fn each_way_to_the_entry() -> Path {
+  io.make_folders("links")
+  io.make_folders("current")
+  file_details.make_symlink("../boot/linux", "links/linux")
+  file_details.make_symlink("../links/linux", "current/linux")
+  io.sync_all(["links", "current"])
+  match each(0..3) {
+    0 => "boot/linux"
+    1 => "links/linux"
+    else => "current/linux"
+  }
+}
+
+test "syncing an entry keeps a rename that was only in memory, even through links" {
+  path = each_way_to_the_entry()
+  io.save("boot/draft", new_entry)
+  io.rename("boot/draft", "boot/linux", durable: false)
+  sync_entry(path)
+  Disk.restart(each(0..10))
+  expect has("boot/linux", new_entry)
+}
+
+test "syncing an entry keeps bytes that were only in memory, as after a cp of its backup" {
+  path = each_way_to_the_entry()
+  io.open_to_write("boot/linux").write_at(0, new_entry)
+  sync_entry(path)
+  Disk.restart(each(0..10))
+  expect has("boot/linux", new_entry)
+}
+
 test "an entry that has changed since it was read isn't replaced" {
   Fs.files["boot/linux"] = copy "cmdline: rw\n".bytes
   expect add_quiet() fails :changed

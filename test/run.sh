@@ -39,6 +39,11 @@ test "$(ls -A boot)" = linux
 expect_exit 0 "$PROGRAM" check boot/linux --schema schema
 echo n | expect_exit 0 "$PROGRAM" rewrite links/linux --schema schema --backups var/backups
 
+# The backups may be kept beside the entry.
+echo y | expect_exit 0 "$PROGRAM" rewrite entry --schema schema --backups .
+cmp entry boot/linux
+cmp entry.1.bak var/backups/linux.1.bak
+
 expect_exit 2 "$PROGRAM" check missing --schema schema
 expect_text err 'no such file or folder'
 
