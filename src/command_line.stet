@@ -128,8 +128,46 @@ pub proof fn printing_undoes_parsing(text: Str) {
   claim if parse(text) returns line { line.print() == text }
 }
 
+// These two say where the kernel's next_arg finds a word's name and its value.
+pub spec fn name_in(word: [u8]) -> [u8] {
+  start = if word.first() == '"' { 1 } else { 0 }
+  if word.find('=') is some(equals) { return word[start..equals] }
+  if start == 1 { without_last_quote(word[1..]) } else { word }
+}
+
+pub spec fn value_in(word: [u8]) -> [u8]? {
+  equals = try word.find('=')
+  if word.get(equals + 1) == '"' { return without_last_quote(word[equals + 2..]) }
+  if word[0] == '"' { without_last_quote(word[equals + 1..]) } else { word[equals + 1..] }
+}
+
+spec fn without_last_quote(bytes: [u8]) -> [u8] {
+  if bytes.last() == '"' { bytes[..bytes.size - 1] } else { bytes }
+}
+
+// Each way of writing a parameter gives the name and the value that were meant.
+pub proof fn quoting_changes_nothing(name: [u8], value: [u8]) {
+  require name.size > 0, not name.has('"'), not name.has('='), not value.has('"')
+
+  spec quote = "\"".bytes
+  spec equals = "=".bytes
+  claim every word in [name, quote + name + quote] {
+    name_in(word) == name and value_in(word) is none
+  }
+
+  claim every word in [
+    name + equals + value,
+    name + equals + quote + value + quote,
+    quote + name + equals + value + quote,
+  ] {
+    name_in(word) == name and value_in(word) == value
+  }
+}
+
 // The name without quotes. As in the kernel, it ends at the first `=`.
 pub fn Parameter.name(self) -> Str {
+  claim result.bytes == name_in(@spelling.bytes)
+
   inside = @spelling.strip_prefix("\"") else return @spelling.cut('=').0
   inside.trim_suffix("\"").cut('=').0
 }
@@ -137,6 +175,8 @@ pub fn Parameter.name(self) -> Str {
 // The value as the kernel passes it on, or none for a bare parameter. The kernel removes the quotes
 // of `name="value"` and of `"name=value"`, and keeps any others.
 pub fn Parameter.value(self) -> Str? {
+  claim result?.bytes == value_in(@spelling.bytes)
+
   written = try @spelling.cut('=').1
   if written.starts_with("\"") or @spelling.starts_with("\"") {
     written.trim_prefix("\"").trim_suffix("\"")
@@ -145,12 +185,29 @@ pub fn Parameter.value(self) -> Str? {
   }
 }
 
+// The kernel stops at a bare parameter whose name is `--`.
+pub spec fn stops_the_kernel(word: [u8]) -> Bool {
+  name_in(word) == "--".bytes and value_in(word) is none and not has_open_quote(word)
+}
+
 // What follows `--` is passed to init, and the kernel doesn't read it.
-pub fn Parameter.is_separator(self) -> Bool { @spelling == "--" or @spelling == "\"--\"" }
+pub fn Parameter.is_separator(self) -> Bool {
+  claim result == stops_the_kernel(@spelling.bytes)
+
+  @spelling == "--" or @spelling == "\"--\""
+}
 
 // The number of parameters before any `--`.
 pub fn CommandLine.kernel_count(self) -> Size {
+  claim result == @parameters.size
+    or (result < @parameters.size and stops_the_kernel(@parameters[result].spelling.bytes))
+  claim every i in 0..result { not stops_the_kernel(@parameters[i].spelling.bytes) }
+
   @parameters.find_where(parameter => parameter.is_separator()) else @parameters.size
 }
 
-pub fn CommandLine.kernel_parameters(self) -> [Parameter] { @parameters[..@kernel_count()] }
+pub fn CommandLine.kernel_parameters(self) -> [Parameter] {
+  claim result.is_prefix_of(@parameters) and result.size == @kernel_count()
+
+  @parameters[..@kernel_count()]
+}

@@ -24,6 +24,11 @@ test "the kernel's parameters end at the first --" {
   expect parse(each("a b", "a b --", `a b "--" c`, "a --=1 -- c -- d")).kernel_count() == 2
 }
 
+test "a word that only looks like -- doesn't hide what follows it" {
+  word = each("-", "---", "__", "--=", `"--="`, `--""`, `""--""`, `"-- "`, "a=--")
+  expect parse("{word} b").kernel_count() == 2
+}
+
 table Piece | text: Str {
   letter    | "a"
   accented  | "é"

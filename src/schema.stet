@@ -14,7 +14,11 @@ pub data SchemaError { line_number: Int, message: Text }
 type Mistake { message: Text }
 
 // The kernel takes a dash and an underscore in a name to be the same.
-pub fn key_of(name: Str) -> Text { name.replace("-", "_") }
+pub fn key_of(name: Str) -> Text {
+  claim result.bytes == name.bytes.map(byte => if byte == '-' { '_' } else { byte })
+
+  name.replace("-", "_")
+}
 
 // An alias's replacement is the newest name, even if it has been renamed more than once.
 pub fn Schema.find(self, name: Str) -> read Declaration? { @declarations.get(key_of(name)) }

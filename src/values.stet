@@ -35,7 +35,7 @@ pub fn Rule.allows(self, value: Str?) -> Bool {
   claim if value is some(text) {
     match @kind {
       :flag => not result
-      :bool => result == bool_words.has(text)
+      :bool => result == (text is "0" | "1" | "n" | "y" | "N" | "Y" | "no" | "yes" | "off" | "on")
       :text => result
       :int(low, high) => if result {
         any number in low..=high { spells(text, number) }
