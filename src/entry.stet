@@ -15,11 +15,39 @@ pub table EntryError | message: Str {
 
 const blanks = ascii_set(" \t")
 
+// The last line of these bytes is `cmdline:`, give or take some blanks.
+spec fn ends_with_key(bytes: [u8]) -> Bool {
+  any colon in 0..bytes.size {
+    bytes[colon] == ':'
+      and (every byte in bytes[colon + 1..] { byte == ' ' or byte == '\t' })
+      and any start in 0..=colon {
+        (start == 0 or bytes[start - 1] == '\n') and bytes[start..colon].trim() == "cmdline".bytes
+      }
+  }
+}
+
+spec fn ends_a_line(rest: [u8]) -> Bool {
+  rest.is_empty() or rest == "\r".bytes or rest.starts_with("\n") or rest.starts_with("\r\n")
+}
+
 pub fn parse(contents: [u8]) -> Entry {
   claim if succeeds { result.before + result.line.bytes + result.after == contents }
 
+  // The command line is all that follows a `cmdline:` on its own line, and is no part of another.
+  claim if succeeds {
+    ends_with_key(result.before) and not result.line.bytes.has('\n') and ends_a_line(result.after)
+  }
+
   var found: (Size, Size)? = none, at: Size = 0
   while at < contents.size {
+    invariant at == 0 or at > contents.size or contents[at - 1] == '\n'
+    invariant if found is some((start, end)) {
+      start <= end <= contents.size
+        and ends_with_key(contents[..start])
+        and not contents[start..end].has('\n')
+        and ends_a_line(contents[end..])
+    }
+
     line = contents[at..].cut('\n').0
     if line.cut(':') is (key, some(rest)) and key.trim() == "cmdline".bytes {
       if found is not none { fail EntryError.several_lines }
