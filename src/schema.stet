@@ -8,6 +8,25 @@ pub type Schema {
   declarations: Map<Text, Declaration>,  // by `key_of` their names
   pub readonly allows_init_arguments: Bool,
 }
+  // An alias leads straight to a parameter's current name.
+  claim every _, declaration in @declarations {
+    if declaration is :alias(name) {
+      is_name(name.bytes) and @declarations.get(key_of(name)) is some(:current(_))
+    }
+  }
+
+// The lines that have been read so far. Here an alias may lead to another alias, or to nothing.
+type Draft { declarations: Map<Text, Declaration> = Map(), allows_init_arguments: Bool = false }
+  claim every _, declaration in @declarations {
+    if declaration is :alias(name) { is_name(name.bytes) }
+  }
+
+// Such a name can stand in a command line without changing how the rest of it is read.
+pub spec fn is_name(bytes: [u8]) -> Bool {
+  bytes.size > 0
+    and bytes != "--".bytes
+    and every byte in bytes { '!' <= byte <= '~' and byte != '"' and byte != '=' }
+}
 
 pub data SchemaError { line_number: Int, message: Text }
 
@@ -23,30 +42,53 @@ pub fn key_of(name: Str) -> Text {
 // An alias's replacement is the newest name, even if it has been renamed more than once.
 pub fn Schema.find(self, name: Str) -> read Declaration? { @declarations.get(key_of(name)) }
 
+fn Draft.find(self, name: Str) -> read Declaration? { @declarations.get(key_of(name)) }
+
 pub fn parse(text: Str) -> Schema {
-  var schema = Schema { declarations: Map(), allows_init_arguments: false }
-  var aliases = List<(Int, Text)>()
+  var draft = Draft {}, aliases = List<(Int, Text)>()
   for index, line in text.lines() {
+    invariant every alias in aliases { draft.find(alias.1) is some(:alias(_)) }
+    invariant every key, declaration in draft.declarations {
+      if declaration is :alias(_) {
+        any alias in aliases { key_of(alias.1) == key }
+      }
+    }
+
     line_number = index + 1
-    name = schema.add_line(line) catch e { fail SchemaError { line_number, message: e.message } }
-    if name is some(added) and schema.find(added) is some(:alias(_)) {
+    name = draft.add_line(line) catch e { fail SchemaError { line_number, message: e.message } }
+    if name is some(added) and draft.find(added) is some(:alias(_)) {
       aliases.push((line_number, added))
     }
   }
 
-  for (line_number, name) in aliases {
-    newest = schema.newest_name(name) catch e {
+  for done, (line_number, name) in aliases {
+    invariant every alias in aliases { draft.find(alias.1) is some(:alias(_)) }
+    invariant every key, declaration in draft.declarations {
+      if declaration is :alias(replacement) {
+        draft.find(replacement) is some(:current(_))
+          or any i in done..aliases.size { key_of(aliases[i].1) == key }
+      }
+    }
+
+    newest = draft.newest_name(name) catch e {
       fail SchemaError { line_number, message: e.message }
     }
 
-    schema.declarations[key_of(name)] = :alias(newest)
+    draft.declarations[key_of(name)] = :alias(newest)
   }
 
-  schema
+  Schema { declarations: draft.declarations, allows_init_arguments: draft.allows_init_arguments }
 }
 
 // Returns the name that the line declares, if any.
-fn Schema.add_line(edit self, line: Str) -> Text? {
+fn Draft.add_line(edit self, line: Str) -> Text? {
+  claim every key, declaration in old @declarations { @declarations.get(key) == declaration }
+  claim if succeeds {
+    every key, _ in @declarations {
+      (old @declarations).has(key) or (result is some(name) and key == key_of(name))
+    }
+  }
+
   words = words_of(line)
   name = try words.first()
   if name == "--" {
@@ -90,6 +132,8 @@ fn without_comment(line: Str) -> Str {
 const name_characters = ascii_set_where(c => c is '!'..='~' and c is not '"' | '=')
 
 fn check_name(name: Str) {
+  claim if succeeds { is_name(name.bytes) }
+
   if name.is_empty() or name.skip(0, name_characters) < name.size or key_of(name) == "__" {
     fail Mistake { message: "\"{name}\" can't be a parameter's name" }
   }
@@ -117,7 +161,10 @@ fn parse_range(range: Str) -> Kind? {
   if low <= high { :int(low, high) } else { none }
 }
 
-fn Schema.newest_name(self, alias: Str) -> Text {
+fn Draft.newest_name(self, alias: Str) -> Text {
+  claim if succeeds { @find(result) is some(:current(_)) }
+  claim if succeeds { result == alias or is_name(result.bytes) }
+
   var name: Text = alias
 
   // A chain with more steps than there are names has come back on itself.
