@@ -1,6 +1,9 @@
 # Notes
 
 ## Open questions
+- **Should an alias that repeats its replacement always be dropped?** In `ro rw read_only` that
+  would make the root writable, against rule 3. A schema doesn't say which parameters override each
+  other, so we rename such an alias, and get `ro rw ro`. The cost is a repeat that's often needless.
 - **What is the site's entry format?** SPEC.md doesn't give it. We take an entry to be a text file
   with exactly one `cmdline:` line, and treat the rest as bytes to keep. Only src/entry.stet knows
   this.
@@ -29,6 +32,8 @@
 - A parameter may be repeated, as `console` often is, and each of its values is checked.
 - An alias is renamed where it stands, to the newest name if there's a chain of them. It's dropped
   if its replacement is already on the line and all their values are the same, apart from quoting.
+  But if it follows the last mention of its replacement, with another parameter in between, it's
+  renamed.
 - An integer fits in 64 signed bits, and has no leading zero, plus sign or suffix such as `M`.
 - A line is refused if it has an unclosed quote, an ASCII control character other than a tab, or,
   outside quotes, a character with the byte A0 (such as "à"), which the kernel takes for a blank.

@@ -23,20 +23,36 @@ fn mention_of(schema: Schema, parameter: Parameter) -> Mention {
 
 // The kernel usually takes the last of a setting's values, and sometimes all of them, as with
 // `console`. So an alias is dropped only if there's a single value, when neither can change.
-fn action_for(alias: Mention, mentions: [Mention]) -> Action {
+fn action_for(mentions: [Mention], at: Size) -> Action {
+  require at < mentions.size
+
+  // No alias leads to another alias.
+  proved require every other in mentions {
+    if other.written == mentions[at].current { other.current == other.written }
+  }
+
+  spec own = mentions[at]
   claim if result is :drop {
-    (any other in mentions {
-      other.written == alias.current and other.value == alias.value
+    (any i, other in mentions {
+      other.written == own.current
+        and other.value == own.value
+        and every between in i..at { mentions[between].current == own.current }
     })
       and every other in mentions {
-        if other.current == alias.current { other.value == alias.value }
+        if other.current == own.current { other.value == own.value }
       }
   }
 
+  alias = mentions[at]
   related = mentions.filter(other => other.current == alias.current)
   if related.all(other => other.written == alias.written) { return :rename }
   if related.any(other => other.value != alias.value) { return :conflict }
-  if related.any(other => other.written == alias.current) { :drop } else { :rename }
+  twin = mentions.find_last_where(other => other.written == alias.current) else return :rename
+
+  // A parameter can also override one with another name. So in `ro rw read_only`, the alias is what
+  // makes the root read-only, and it has to keep its place.
+  may_override = twin < at and mentions[twin..at].any(other => other.current != alias.current)
+  if may_override { :rename } else { :drop }
 }
 
 fn renamed(parameter: Parameter, name: Str) -> Parameter {
@@ -56,7 +72,7 @@ pub fn rewrite(schema: Schema, text: Str) -> Rewrite {
       continue
     }
 
-    action = action_for(mentions[index], mentions)
+    action = action_for(mentions, index)
     changes.push(Change { parameter, replacement, action })
     match action {
       :rename => parameters.push(renamed(parameter, replacement))

@@ -22,8 +22,17 @@ test "an alias is renamed in place, and keeps its quoting" {
 }
 
 test "an alias that repeats its replacement is dropped" {
-  expect rewritten(`old_name="1" ro new-name=1 read_only`) == "ro new-name=1"
+  expect rewritten(`old_name="1" ro read_only new-name=1 oldest=1 old_name=1`) == "ro new-name=1"
   expect actions("old_name=1 new_name=1") == [:drop]
+  expect rewrite(schema.parse(site), "ro read_only").changes[0].message()
+    == "read_only is dropped, since ro already says the same"
+}
+
+test "an alias that may override the parameters since its replacement is renamed, not dropped" {
+  expect rewritten("ro rw read_only") == "ro rw ro"
+  expect rewritten("read_only rw ro") == "rw ro"
+  expect rewritten("ro rw read_only rw ro") == "ro rw rw ro"
+  expect rewritten(`old_name="1" ro new-name=1 read_only`) == "ro new-name=1 ro"
 }
 
 test "an alias that disagrees with another name is left for the administrator" {
@@ -86,6 +95,7 @@ test "a rewrite keeps every setting, and leaves an alias only where names disagr
   after = rewritten(text)
   expect values_given(after) == values_given(text)
   expect after.count("ro") == text.count("ro")
+  expect after.ends_with("ro") == text.ends_with("ro")  // The same setting has the last word.
   expect rewritten(after) == after
 
   named = words.filter(word => word.name is not :other)
