@@ -3,6 +3,8 @@
 // Blanks separate parameters, except between double quotes. There are no escapes. Each parameter
 // keeps the exact text that it was written with, so printing can't change its quoting.
 
+part proofs/command_line
+
 pub data Parameter {
   gap: Text,       // the blanks before it
   spelling: Text,  // as written, with any quotes
@@ -26,20 +28,28 @@ fn is_blank(byte: u8) -> Bool { byte == ' ' or byte == '\t' }
 
 fn is_control(byte: u8) -> Bool { (byte < ' ' and byte != '\t') or byte == 0x7f }
 
-spec fn are_blanks(bytes: [u8]) -> Bool {
+pub spec fn are_blanks(bytes: [u8]) -> Bool {
   every byte in bytes { byte == ' ' or byte == '\t' }
 }
 
 spec fn has_open_quote(bytes: [u8]) -> Bool { bytes.count(byte => byte == '"') % 2 == 1 }
 
 // Whether this is exactly one parameter: its quotes are closed, and any blanks are inside them.
-spec fn is_one_word(bytes: [u8]) -> Bool {
+pub spec fn is_one_word(bytes: [u8]) -> Bool {
   bytes.size > 0 and not has_open_quote(bytes) and every at, byte in bytes {
     if byte == ' ' or byte == '\t' { has_open_quote(bytes[..at]) }
   }
 }
 
-spec fn spelled_out(parameters: [Parameter]) -> [u8] {
+pub spec fn are_separate_words(parameters: [Parameter]) -> Bool {
+  every index, parameter in parameters {
+    is_one_word(parameter.spelling.bytes)
+      and are_blanks(parameter.gap.bytes)
+      and (index == 0 or parameter.gap.size > 0)
+  }
+}
+
+pub spec fn spelled_out(parameters: [Parameter]) -> [u8] {
   last = parameters.last() else return []
   spelled_out(parameters[..parameters.size - 1]) + last.gap.bytes + last.spelling.bytes
 }
@@ -85,11 +95,7 @@ pub fn parse(text: Str) -> CommandLine {
 
   // The text is cut at every blank that's outside quotes, and nowhere else.
   claim if succeeds {
-    are_blanks(result.ending.bytes) and every index, parameter in result.parameters {
-      is_one_word(parameter.spelling.bytes)
-        and are_blanks(parameter.gap.bytes)
-        and (index == 0 or parameter.gap.size > 0)
-    }
+    are_blanks(result.ending.bytes) and are_separate_words(result.parameters)
   }
 
   var parameters = List<Parameter>(), at: Size = 0
@@ -126,6 +132,20 @@ pub fn CommandLine.print(self) -> Text {
 
 pub proof fn printing_undoes_parsing(text: Str) {
   claim if parse(text) returns line { line.print() == text }
+}
+
+// A line that has been put together from separate words isn't read back as other ones.
+pub proof fn parsing_undoes_printing(line: CommandLine, text: Str) {
+  require are_separate_words(line.parameters), are_blanks(line.ending.bytes)
+  require text.bytes == spelled_out(line.parameters) + line.ending.bytes
+
+  claim if parse(text) returns read_back { read_back == line }
+
+  if parse(text) returns read_back {
+    has_one_reading(
+      line.parameters, line.ending.bytes, read_back.parameters, read_back.ending.bytes,
+    )
+  }
 }
 
 // These two say where the kernel's next_arg finds a word's name and its value.

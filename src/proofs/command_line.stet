@@ -1,0 +1,67 @@
+// Why a text can be cut into words in only one way. The proof works back from the end of the text.
+part of command_line
+
+proof fn has_one_reading(a: [Parameter], a_ending: [u8], b: [Parameter], b_ending: [u8]) {
+  require are_separate_words(a), are_blanks(a_ending), are_separate_words(b), are_blanks(b_ending)
+  require spelled_out(a) + a_ending == spelled_out(b) + b_ending
+  decreases a.size
+
+  claim a == b and a_ending == b_ending
+
+  ends_in_a_word(a)
+  ends_in_a_word(b)
+  ending_is_no_longer(spelled_out(a), a_ending, spelled_out(b), b_ending)
+  ending_is_no_longer(spelled_out(b), b_ending, spelled_out(a), a_ending)
+  prove a_ending == b_ending and spelled_out(a) == spelled_out(b)
+  if a.last() is some(a_last) and b.last() is some(b_last) {
+    a_rest = a[..a.size - 1]
+    b_rest = b[..b.size - 1]
+    a_lead = spelled_out(a_rest) + a_last.gap.bytes
+    b_lead = spelled_out(b_rest) + b_last.gap.bytes
+    last_word_is_no_longer(a_lead, a_last.spelling.bytes, b_lead, b_last.spelling.bytes)
+    last_word_is_no_longer(b_lead, b_last.spelling.bytes, a_lead, a_last.spelling.bytes)
+    prove a_last.spelling.bytes == b_last.spelling.bytes and a_lead == b_lead
+    has_one_reading(a_rest, a_last.gap.bytes, b_rest, b_last.gap.bytes)
+  }
+}
+
+spec fn ends_in_a_blank(bytes: [u8]) -> Bool { bytes.last() is some(' ' | '\t') }
+
+proof fn ends_in_a_word(parameters: [Parameter]) {
+  require are_separate_words(parameters)
+
+  claim not ends_in_a_blank(spelled_out(parameters))
+  claim spelled_out(parameters).is_empty() == parameters.is_empty()
+
+  if parameters.last() is some(last) { tail_is_quoted(last.spelling.bytes, last.spelling.size - 1) }
+}
+
+// What follows a blank inside a word has the quote that closes it.
+proof fn tail_is_quoted(word: [u8], at: Int) {
+  require is_one_word(word), 0 <= at < word.size
+
+  claim if word[at] is ' ' | '\t' { has_open_quote(word[at + 1..]) }
+}
+
+proof fn ending_is_no_longer(a: [u8], a_ending: [u8], b: [u8], b_ending: [u8]) {
+  require a + a_ending == b + b_ending, are_blanks(a_ending), not ends_in_a_blank(b)
+
+  claim a_ending.size <= b_ending.size
+
+  if a.size < b.size {
+    prove (b + b_ending)[b.size - 1] == a_ending[b.size - 1 - a.size]
+  }
+}
+
+proof fn last_word_is_no_longer(a_lead: [u8], a: [u8], b_lead: [u8], b: [u8]) {
+  require a_lead + a == b_lead + b, is_one_word(a), is_one_word(b)
+  require b_lead.is_empty() or ends_in_a_blank(b_lead)
+
+  claim a.size <= b.size
+
+  if a.size > b.size {
+    blank = a.size - b.size - 1
+    prove a[blank] == (b_lead + b)[b_lead.size - 1] and a[blank + 1..] == b
+    tail_is_quoted(a, blank)
+  }
+}
