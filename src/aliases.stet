@@ -1,7 +1,11 @@
 // Proposes a line in which old names have given way to their replacements. Nothing here is trusted
 // to make a valid line, since the approval module parses and checks the result afresh.
-import ./command_line { CommandLine, Parameter }
-import ./schema { Schema, key_of }
+import ./command_line {
+  CommandLine, Parameter, are_separate_words, is_one_word, name_in, stops_the_kernel, value_in,
+}
+import ./schema { Schema, is_name, key_of }
+
+part proofs/aliases
 
 pub type Action =
   | rename
@@ -10,14 +14,94 @@ pub type Action =
 
 pub data Change { parameter: Parameter, replacement: Text, action: Action }
 
-pub data Rewrite { text: Text, changes: List<Change> }
+pub data Rewrite {
+  text: Text,
+  changes: List<Change>,
+
+  // For each of the kernel's parameters in `text`, its position in the old line.
+  origins: ProofOnly<List<Size>> = proof_only([]),
+}
+
+spec fn is_alias(schema: Schema, parameter: Parameter) -> Bool {
+  schema.find(parameter.name()) is some(:alias(_))
+}
+
+// What a parameter sets, under whichever name it's written.
+spec fn setting_of(schema: Schema, parameter: Parameter) -> [u8] {
+  if schema.find(parameter.name()) is some(:alias(name)) {
+    key_of(name).bytes
+  } else {
+    key_of(parameter.name()).bytes
+  }
+}
+
+// Every parameter that sets the same thing as `own` has its value.
+spec fn has_one_value(schema: Schema, parameters: [Parameter], own: Parameter) -> Bool {
+  every other in parameters {
+    if setting_of(schema, other) == setting_of(schema, own) { other.value() == own.value() }
+  }
+}
+
+spec fn has_one_name(schema: Schema, parameters: [Parameter], own: Parameter) -> Bool {
+  every other in parameters {
+    if setting_of(schema, other) == setting_of(schema, own) {
+      key_of(other.name()) == key_of(own.name())
+    }
+  }
+}
+
+// The word with another name in it, and every other byte as it was.
+spec fn with_name(word: [u8], name: [u8]) -> [u8] {
+  start = if word.first() == '"' { 1 } else { 0 }
+  word[..start] + name + word[start + name_in(word).size..]
+}
+
+// An alias is renamed, unless its setting has both several names and several values.
+spec fn new_spelling(schema: Schema, parameters: [Parameter], own: Parameter) -> [u8] {
+  if schema.find(own.name()) is some(:alias(name))
+      and (has_one_name(schema, parameters, own) or has_one_value(schema, parameters, own)) {
+    with_name(own.spelling.bytes, name.bytes)
+  } else {
+    own.spelling.bytes
+  }
+}
+
+// This alias only repeats its replacement, which comes later, or has nothing else in between.
+spec fn is_redundant(schema: Schema, parameters: [Parameter], at: Int) -> Bool {
+  own = parameters.get(at) else return false
+  is_alias(schema, own) and has_one_value(schema, parameters, own) and any i, twin in parameters {
+    not is_alias(schema, twin)
+      and setting_of(schema, twin) == setting_of(schema, own)
+      and every between in i..at {
+        setting_of(schema, parameters[between]) == setting_of(schema, own)
+      }
+  }
+}
+
+// `after` has the parameters of `before` that aren't redundant, each once and in order.
+spec fn is_rewrite(
+  schema: Schema,
+  before: [Parameter],
+  after: [Parameter],
+  origins: [Size],
+) -> Bool {
+  origins.size == after.size
+    and (every k, origin in origins {
+      origin < before.size
+        and after[k].spelling.bytes == new_spelling(schema, before, before[origin])
+        and every earlier in 0..k { origins[earlier] < origin }
+    })
+    and every at in 0..before.size { origins.has(at) == not is_redundant(schema, before, at) }
+}
 
 // One mention of a setting. The names are keys, so they can be compared.
 data Mention { written: Text, current: Text, value: Text? }
 
 fn mention_of(schema: Schema, parameter: Parameter) -> Mention {
+  claim is_mention_of(schema, parameter, result)
+
   written = key_of(parameter.name())
-  current = if schema.find(written) is some(:alias(name)) { key_of(name) } else { written }
+  current = if schema.find(parameter.name()) is some(:alias(name)) { key_of(name) } else { written }
   Mention { written, current, value: parameter.value() }
 }
 
@@ -32,16 +116,20 @@ fn action_for(mentions: [Mention], at: Size) -> Action {
   }
 
   spec own = mentions[at]
-  claim if result is :drop {
-    (any i, other in mentions {
+  spec is_one_name = every other in mentions {
+    if other.current == own.current { other.written == own.written }
+  }
+
+  spec is_one_value = every other in mentions {
+    if other.current == own.current { other.value == own.value }
+  }
+
+  claim (result is :conflict) == not (is_one_name or is_one_value)
+  claim (result is :drop)
+    == (not is_one_name and is_one_value and any i, other in mentions {
       other.written == own.current
-        and other.value == own.value
         and every between in i..at { mentions[between].current == own.current }
     })
-      and every other in mentions {
-        if other.current == own.current { other.value == own.value }
-      }
-  }
 
   alias = mentions[at]
   related = mentions.filter(other => other.current == alias.current)
@@ -56,36 +144,91 @@ fn action_for(mentions: [Mention], at: Size) -> Action {
 }
 
 fn renamed(parameter: Parameter, name: Str) -> Parameter {
+  claim result.gap == parameter.gap
+    and result.spelling.bytes == with_name(parameter.spelling.bytes, name.bytes)
+
   quote = if parameter.spelling.starts_with("\"") { "\"" } else { "" }
   rest = parameter.spelling[quote.size + parameter.name().size..]
   Parameter { ..parameter, spelling: "{quote}{name}{rest}" }
 }
 
-// A line that can't be parsed is left as it is.
 pub fn rewrite(schema: Schema, text: Str) -> Rewrite {
-  line = command_line.parse(text) catch _ { return Rewrite { text, changes: [] } }
-  mentions = line.kernel_parameters().map(parameter => mention_of(schema, parameter))
-  var parameters = List<Parameter>(), changes = List<Change>()
-  for index, parameter in line.kernel_parameters() {
-    some(:alias(replacement)) = schema.find(parameter.name()) else {
-      parameters.push(parameter)
-      continue
-    }
-
-    action = action_for(mentions, index)
-    changes.push(Change { parameter, replacement, action })
-    match action {
-      :rename => parameters.push(renamed(parameter, replacement))
-      :drop => {}
-      :conflict => parameters.push(parameter)
+  // A line that can't be parsed, or that has no alias, is left exactly as it is.
+  claim if command_line.parse(text) fails { result.text == text }
+  claim if command_line.parse(text) returns line {
+    if every parameter in line.kernel_parameters() { not is_alias(schema, parameter) } {
+      result.text == text
     }
   }
 
-  parameters.extend(line.parameters[line.kernel_count()..])
+  // Nothing changes but the aliases among the kernel's parameters.
+  claim if command_line.parse(text) returns before
+      and command_line.parse(result.text) returns after {
+    is_rewrite(schema, before.kernel_parameters(), after.kernel_parameters(), result.origins)
+      and after.parameters[after.kernel_count()..] == before.parameters[before.kernel_count()..]
+  }
+
+  line = command_line.parse(text) catch _ { return Rewrite { text, changes: [] } }
+  Replaced { parameters, changes, origins } = replace_aliases(schema, line.kernel_parameters())
+  proof stays_separate(schema, line.kernel_parameters(), parameters, origins)
+  spec count = parameters.size
+  new_line = CommandLine { ..line, parameters: parameters + line.parameters[line.kernel_count()..] }
+  new_text = new_line.print()
+  prove are_separate_words(new_line.parameters)
+  prove new_line.kernel_count() == count
+  proof command_line.parsing_undoes_printing(new_line, new_text)
+  Rewrite { text: new_text, changes, origins }
+}
+
+data Replaced { parameters: List<Parameter>, changes: List<Change>, origins: ProofOnly<List<Size>> }
+
+fn replace_aliases(schema: Schema, original: [Parameter]) -> Replaced {
+  claim is_rewrite(schema, original, result.parameters, result.origins)
+  claim keeps_gaps(original, result.parameters, result.origins)
+  claim if every parameter in original { not is_alias(schema, parameter) } {
+    result.parameters == original
+  }
+
+  mentions = original.map(parameter => mention_of(schema, parameter))
+  var parameters = List<Parameter>(), changes = List<Change>()
+  spec var origins = List<Size>()
+  for index, parameter in original {
+    invariant if every other in original { not is_alias(schema, other) } {
+      parameters == original[..index]
+    }
+
+    invariant origins.size == parameters.size
+    invariant every k, origin in origins {
+      origin < index
+        and parameters[k].gap == original[origin].gap
+        and parameters[k].spelling.bytes == new_spelling(schema, original, original[origin])
+        and every earlier in 0..k { origins[earlier] < origin }
+    }
+
+    invariant every at in 0..index { origins.has(at) == not is_redundant(schema, original, at) }
+
+    some(:alias(replacement)) = schema.find(parameter.name()) else {
+      parameters.push(parameter)
+      spec origins = origins + [index]
+      continue
+    }
+
+    proof mentions_agree(schema, original, mentions, index)
+    action = action_for(mentions, index)
+    prove (action is :drop) == is_redundant(schema, original, index)
+    changes.push(Change { parameter, replacement, action })
+    match action {
+      :rename => parameters.push(renamed(parameter, replacement))
+      :drop => continue
+      :conflict => parameters.push(parameter)
+    }
+
+    spec origins = origins + [index]
+  }
 
   // If the first parameter was dropped, the new first one takes its place.
-  if not parameters.is_empty() { parameters[0].gap = line.parameters[0].gap }
-  Rewrite { text: CommandLine { parameters, ending: line.ending }.print(), changes }
+  if not parameters.is_empty() { parameters[0].gap = original[0].gap }
+  Replaced { parameters, changes, origins: proof_only(origins) }
 }
 
 pub fn Change.message(self) -> Text {

@@ -48,6 +48,14 @@ pub fn decide(schema: Schema, current: Str) -> Decision {
 
   var draft: Text = current
   loop {
+    invariant if editor.edit_line never called {
+      draft == current
+    } else if last editor.edit_line returned _ {
+      last editor.edit_line returned edited and draft == edited
+    } else {
+      last present(proposed: shown) returned _ and shown == aliases.rewrite(schema, draft).text
+    }
+
     proposal = aliases.rewrite(schema, draft)
     verdict = approval.judge(schema, proposal.text)
     match (present(current, proposal.text, proposal.changes, verdict), verdict) {

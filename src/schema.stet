@@ -14,12 +14,14 @@ pub type Schema {
       is_name(name.bytes) and @declarations.get(key_of(name)) is some(:current(_))
     }
   }
+  claim every key, _ in @declarations { not key.bytes.has('"') }
 
 // The lines that have been read so far. Here an alias may lead to another alias, or to nothing.
 type Draft { declarations: Map<Text, Declaration> = Map(), allows_init_arguments: Bool = false }
   claim every _, declaration in @declarations {
     if declaration is :alias(name) { is_name(name.bytes) }
   }
+  claim every key, _ in @declarations { not key.bytes.has('"') }
 
 // Such a name can stand in a command line without changing how the rest of it is read.
 pub spec fn is_name(bytes: [u8]) -> Bool {
