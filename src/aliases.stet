@@ -231,6 +231,58 @@ fn replace_aliases(schema: Schema, original: [Parameter]) -> Replaced {
   Replaced { parameters, changes, origins: proof_only(origins) }
 }
 
+spec data Setting { name: List<u8>, value: List<u8>? }
+
+spec fn settings_in(schema: Schema, parameters: [Parameter]) -> [Setting] {
+  parameters.map(parameter => Setting {
+    name: setting_of(schema, parameter),
+    value: value_in(parameter.spelling.bytes),
+  })
+}
+
+spec fn last_word(settings: [Setting], names: [List<u8>]) -> Setting? {
+  settings.last_where(setting => names.has(setting.name))
+}
+
+spec fn only(settings: [Setting], name: [u8]) -> [Setting] {
+  settings.filter(setting => setting.name == name)
+}
+
+// These say what the administrator relies on, whatever the rule for dropping an alias may be.
+pub proof fn no_setting_is_lost(schema: Schema, text: Str, names: [List<u8>], name: [u8]) {
+  // Of any names that override each other, as `ro` and `rw` do, the same one wins, with the same
+  // value. So no setting appears or vanishes either.
+  claim if command_line.parse(text) returns old_line
+      and command_line.parse(rewrite(schema, text).text) returns new_line {
+    last_word(settings_in(schema, new_line.kernel_parameters()), names)
+      == last_word(settings_in(schema, old_line.kernel_parameters()), names)
+  }
+
+  // A name keeps all of its values, in order, as `console` has to. It can only lose repeats of its
+  // one value.
+  claim if command_line.parse(text) returns old_line
+      and command_line.parse(rewrite(schema, text).text) returns new_line {
+    before = only(settings_in(schema, old_line.kernel_parameters()), name)
+    after = only(settings_in(schema, new_line.kernel_parameters()), name)
+    after == before or every setting in before + after { before.first() == setting }
+  }
+
+  proposal = rewrite(schema, text)
+  if command_line.parse(text) returns old_line
+      and command_line.parse(proposal.text) returns new_line {
+    before = old_line.kernel_parameters()
+    after = new_line.kernel_parameters()
+    only_repeats_are_dropped(schema, before, after, proposal.origins)
+    keeps_last_word(
+      settings_in(schema, before),
+      settings_in(schema, after),
+      proposal.origins,
+      names,
+    )
+    keeps_values(settings_in(schema, before), settings_in(schema, after), proposal.origins, name)
+  }
+}
+
 pub fn Change.message(self) -> Text {
   match @action {
     :rename => "{@parameter.name()} is renamed to {@replacement}"

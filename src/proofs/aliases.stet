@@ -58,3 +58,96 @@ proof fn stays_separate(schema: Schema, before: [Parameter], after: [Parameter],
     means_the_same(schema, before, before[origins[k]], new)
   }
 }
+
+// `after` has the items of `before` that are at `origins`, in order.
+spec fn is_selection(before: [Setting], after: [Setting], origins: [Size]) -> Bool {
+  origins.size == after.size and every k, origin in origins {
+    origin < before.size
+      and after[k] == before[origin]
+      and every earlier in 0..k { origins[earlier] < origin }
+  }
+}
+
+spec fn is_repeat(settings: [Setting], origins: [Size], at: Int) -> Bool {
+  own = settings.get(at) else return false
+  (every other in settings {
+    if other.name == own.name { other == own }
+  })
+    and any i, twin in settings {
+      twin.name == own.name
+        and origins.has(i)
+        and every between in i..at { settings[between].name == own.name }
+    }
+}
+
+spec fn drops_only_repeats(before: [Setting], after: [Setting], origins: [Size]) -> Bool {
+  is_selection(before, after, origins)
+    and every at in 0..before.size { origins.has(at) or is_repeat(before, origins, at) }
+}
+
+proof fn only_repeats_are_dropped(
+  schema: Schema,
+  before: [Parameter],
+  after: [Parameter],
+  origins: [Size],
+) {
+  require is_rewrite(schema, before, after, origins)
+  require every parameter in before {
+    is_one_word(parameter.spelling.bytes) and not stops_the_kernel(parameter.spelling.bytes)
+  }
+
+  claim drops_only_repeats(settings_in(schema, before), settings_in(schema, after), origins)
+
+  settings = settings_in(schema, before)
+  prove every k, new in after { settings_in(schema, after)[k] == settings[origins[k]] } by {
+    means_the_same(schema, before, before[origins[k]], new)
+  }
+
+  prove every i, parameter in before { is_alias(schema, parameter) or origins.has(i) }
+  prove every at in 0..before.size {
+    if is_redundant(schema, before, at) { is_repeat(settings, origins, at) }
+  }
+}
+
+proof fn keeps_last_word(before: [Setting], after: [Setting], origins: [Size], names: [List<u8>]) {
+  require drops_only_repeats(before, after, origins)
+
+  claim last_word(after, names) == last_word(before, names)
+
+  if before.find_last_where(setting => names.has(setting.name)) is some(at) {
+    prove origins.has(at) or is_repeat(before, origins, at)
+    prove any k, origin in origins {
+      origin <= at and every i in origin..=at { before[i] == before[at] }
+    }
+  }
+}
+
+proof fn keeps_values(before: [Setting], after: [Setting], origins: [Size], name: [u8]) {
+  require drops_only_repeats(before, after, origins)
+
+  claim only(after, name) == only(before, name)
+    or every setting in only(before, name) + only(after, name) {
+      only(before, name).first() == setting
+    }
+
+  if every at, setting in before { setting.name != name or origins.has(at) } {
+    selection_keeps(before, after, origins, name)
+  }
+}
+
+proof fn selection_keeps(before: [Setting], after: [Setting], origins: [Size], name: [u8]) {
+  require is_selection(before, after, origins)
+  require every at, setting in before { setting.name != name or origins.has(at) }
+  decreases before.size
+
+  claim only(after, name) == only(before, name)
+
+  if before.size > 0 {
+    rest = before.size - 1
+    if origins.last() == rest {
+      selection_keeps(before[..rest], after[..after.size - 1], origins[..after.size - 1], name)
+    } else {
+      selection_keeps(before[..rest], after, origins, name)
+    }
+  }
+}
