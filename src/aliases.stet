@@ -161,6 +161,9 @@ pub fn rewrite(schema: Schema, text: Str) -> Rewrite {
     }
   }
 
+  // A line that can be parsed still can be.
+  claim if command_line.parse(text) succeeds { command_line.is_well_formed(result.text.bytes) }
+
   // Nothing changes but the aliases among the kernel's parameters.
   claim if command_line.parse(text) returns before
       and command_line.parse(result.text) returns after {

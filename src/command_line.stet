@@ -32,11 +32,18 @@ pub spec fn are_blanks(bytes: [u8]) -> Bool {
   every byte in bytes { byte == ' ' or byte == '\t' }
 }
 
-spec fn has_open_quote(bytes: [u8]) -> Bool { bytes.count(byte => byte == '"') % 2 == 1 }
+pub spec fn has_open_quote(bytes: [u8]) -> Bool { bytes.count(byte => byte == '"') % 2 == 1 }
 
-// Whether this is exactly one parameter: its quotes are closed, and any blanks are inside them.
+// Its quotes are closed, it has no control character but tabs, and any byte A0 is inside quotes.
+pub spec fn is_well_formed(bytes: [u8]) -> Bool {
+  not has_open_quote(bytes) and every at, byte in bytes {
+    (byte >= ' ' or byte == '\t') and byte != 0x7f and (byte != 0xa0 or has_open_quote(bytes[..at]))
+  }
+}
+
+// Whether this is exactly one parameter, so that any blanks are inside its quotes.
 pub spec fn is_one_word(bytes: [u8]) -> Bool {
-  bytes.size > 0 and not has_open_quote(bytes) and every at, byte in bytes {
+  bytes.size > 0 and is_well_formed(bytes) and every at, byte in bytes {
     if byte == ' ' or byte == '\t' { has_open_quote(bytes[..at]) }
   }
 }
@@ -61,11 +68,8 @@ fn end_of_word(text: Str, start: Size) -> Size {
     start < result <= text.size and is_one_word(text.bytes[start..result])
   }
 
-  claim if succeeds {
-    every i in start..result { not is_control(text[i]) }
-  }
-
   claim if succeeds and result < text.size { is_blank(text[result]) }
+  claim if fails { not is_well_formed(text.bytes[start..]) }
 
   var is_quoted = false
   for at in start..text.size {
@@ -89,9 +93,7 @@ pub fn parse(text: Str) -> CommandLine {
     spelled_out(result.parameters) + result.ending.bytes == text.bytes
   }
 
-  claim if succeeds {
-    every i in 0..text.size { not is_control(text[i]) }
-  }
+  claim succeeds == is_well_formed(text.bytes)
 
   // The text is cut at every blank that's outside quotes, and nowhere else.
   claim if succeeds {
@@ -103,16 +105,17 @@ pub fn parse(text: Str) -> CommandLine {
     // What has been read so far is spelled out exactly.
     invariant at <= text.size and spelled_out(parameters) == text.bytes[..at]
 
-    // This and the step below save a long search.
-    invariant every i in 0..at { not is_control(text[i]) }
+    invariant is_well_formed(text.bytes[..at])
     invariant parameters.is_empty() or at == text.size or is_blank(text[at])
 
     start = text.skip(at, blanks)
-
-    // Blanks aren't control characters.
-    prove every i in 0..start { not is_control(text[i]) }
+    proof blanks_are_well_formed(text.bytes[at..start])
+    proof well_formed_join(text.bytes[..at], text.bytes[at..start])
+    prove is_well_formed(text.bytes[..start])
+    proof well_formed_join(text.bytes[..start], text.bytes[start..])
     if start == text.size { return CommandLine { parameters, ending: text[at..] } }
     end = end_of_word(text, start)
+    proof well_formed_join(text.bytes[..start], text.bytes[start..end])
     parameters.push(Parameter { gap: text[at..start], spelling: text[start..end] })
     at = end
   }
@@ -134,13 +137,17 @@ pub proof fn printing_undoes_parsing(text: Str) {
   claim if parse(text) returns line { line.print() == text }
 }
 
-// A line that has been put together from separate words isn't read back as other ones.
+// A line that has been put together from separate words is read back as those words.
 pub proof fn parsing_undoes_printing(line: CommandLine, text: Str) {
   require are_separate_words(line.parameters), are_blanks(line.ending.bytes)
   require text.bytes == spelled_out(line.parameters) + line.ending.bytes
 
-  claim if parse(text) returns read_back { read_back == line }
+  claim is_well_formed(text.bytes)
+  claim parse(text) == line
 
+  spelling_is_well_formed(line.parameters)
+  blanks_are_well_formed(line.ending.bytes)
+  well_formed_join(spelled_out(line.parameters), line.ending.bytes)
   if parse(text) returns read_back {
     has_one_reading(
       line.parameters, line.ending.bytes, read_back.parameters, read_back.ending.bytes,

@@ -29,6 +29,18 @@ proof fn renaming_keeps_the_rest(word: [u8], name: [u8]) {
   claim is_one_word(with_name(word, name))
   claim name_in(with_name(word, name)) == name
   claim value_in(with_name(word, name)) == value_in(word)
+
+  // Neither name has a quote, so each byte after the name is inside quotes just if it was before.
+  start = if word.first() == '"' { 1 } else { 0 }
+  old_head = word[..start] + name_in(word)
+  new_head = word[..start] + name
+  rest = word[old_head.size..]
+  prove word == old_head + rest and with_name(word, name) == new_head + rest
+  prove command_line.has_open_quote(old_head) == command_line.has_open_quote(new_head)
+  prove every at in 0..=rest.size {
+    command_line.has_open_quote((new_head + rest)[..new_head.size + at])
+      == command_line.has_open_quote(word[..old_head.size + at])
+  }
 }
 
 proof fn means_the_same(schema: Schema, parameters: [Parameter], own: Parameter, new: Parameter) {

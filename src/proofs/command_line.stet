@@ -1,6 +1,39 @@
-// Why a text can be cut into words in only one way. The proof works back from the end of the text.
+// The steps behind the claims on parsing and printing.
 part of command_line
 
+proof fn blanks_are_well_formed(bytes: [u8]) {
+  require are_blanks(bytes)
+
+  claim is_well_formed(bytes)
+}
+
+proof fn well_formed_join(a: [u8], b: [u8]) {
+  require is_well_formed(a)
+
+  claim is_well_formed(a + b) == is_well_formed(b)
+
+  prove every at in 0..b.size {
+    (a + b)[a.size + at] == b[at]
+      and has_open_quote((a + b)[..a.size + at]) == has_open_quote(b[..at])
+  }
+}
+
+proof fn spelling_is_well_formed(parameters: [Parameter]) {
+  require are_separate_words(parameters)
+  decreases parameters.size
+
+  claim is_well_formed(spelled_out(parameters))
+
+  if parameters.last() is some(last) {
+    rest = parameters[..parameters.size - 1]
+    spelling_is_well_formed(rest)
+    blanks_are_well_formed(last.gap.bytes)
+    well_formed_join(spelled_out(rest), last.gap.bytes)
+    well_formed_join(spelled_out(rest) + last.gap.bytes, last.spelling.bytes)
+  }
+}
+
+// A text can be cut into words in only one way. The proof works back from the end of the text.
 proof fn has_one_reading(a: [Parameter], a_ending: [u8], b: [Parameter], b_ending: [u8]) {
   require are_separate_words(a), are_blanks(a_ending), are_separate_words(b), are_blanks(b_ending)
   require spelled_out(a) + a_ending == spelled_out(b) + b_ending
