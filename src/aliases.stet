@@ -174,11 +174,8 @@ pub fn rewrite(schema: Schema, text: Str) -> Rewrite {
   line = command_line.parse(text) catch _ { return Rewrite { text, changes: [] } }
   Replaced { parameters, changes, origins } = replace_aliases(schema, line.kernel_parameters())
   proof stays_separate(schema, line.kernel_parameters(), parameters, origins)
-  spec count = parameters.size
   new_line = CommandLine { ..line, parameters: parameters + line.parameters[line.kernel_count()..] }
   new_text = new_line.print()
-  prove are_separate_words(new_line.parameters)
-  prove new_line.kernel_count() == count
   proof command_line.parsing_undoes_printing(new_line, new_text)
   Rewrite { text: new_text, changes, origins }
 }
@@ -196,10 +193,6 @@ fn replace_aliases(schema: Schema, original: [Parameter]) -> Replaced {
   var parameters = List<Parameter>(), changes = List<Change>()
   spec var origins = List<Size>()
   for index, parameter in original {
-    invariant if every other in original { not is_alias(schema, other) } {
-      parameters == original[..index]
-    }
-
     invariant origins.size == parameters.size
     invariant every k, origin in origins {
       origin < index

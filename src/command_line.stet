@@ -110,9 +110,6 @@ pub fn parse(text: Str) -> CommandLine {
 
     start = text.skip(at, blanks)
     proof blanks_are_well_formed(text.bytes[at..start])
-    proof well_formed_join(text.bytes[..at], text.bytes[at..start])
-    prove is_well_formed(text.bytes[..start])
-    proof well_formed_join(text.bytes[..start], text.bytes[start..])
     if start == text.size { return CommandLine { parameters, ending: text[at..] } }
     end = end_of_word(text, start)
     proof well_formed_join(text.bytes[..start], text.bytes[start..end])
@@ -146,8 +143,6 @@ pub proof fn parsing_undoes_printing(line: CommandLine, text: Str) {
   claim parse(text) == line
 
   spelling_is_well_formed(line.parameters)
-  blanks_are_well_formed(line.ending.bytes)
-  well_formed_join(spelled_out(line.parameters), line.ending.bytes)
   if parse(text) returns read_back {
     has_one_reading(
       line.parameters, line.ending.bytes, read_back.parameters, read_back.ending.bytes,

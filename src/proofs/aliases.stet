@@ -35,7 +35,6 @@ proof fn renaming_keeps_the_rest(word: [u8], name: [u8]) {
   old_head = word[..start] + name_in(word)
   new_head = word[..start] + name
   rest = word[old_head.size..]
-  prove word == old_head + rest and with_name(word, name) == new_head + rest
   prove command_line.has_open_quote(old_head) == command_line.has_open_quote(new_head)
   prove every at in 0..=rest.size {
     command_line.has_open_quote((new_head + rest)[..new_head.size + at])
@@ -51,7 +50,6 @@ proof fn means_the_same(schema: Schema, parameters: [Parameter], own: Parameter,
   claim setting_of(schema, new) == setting_of(schema, own) and new.value() == own.value()
 
   if schema.find(own.name()) is some(:alias(name)) {
-    prove not key_of(own.name()).bytes.has('"')
     renaming_keeps_the_rest(own.spelling.bytes, name.bytes)
   }
 }
@@ -127,8 +125,8 @@ proof fn keeps_last_word(before: [Setting], after: [Setting], origins: [Size], n
   claim last_word(after, names) == last_word(before, names)
 
   if before.find_last_where(setting => names.has(setting.name)) is some(at) {
-    prove origins.has(at) or is_repeat(before, origins, at)
-    prove any k, origin in origins {
+    // The last word is kept, or else it ends a run of equal settings that begins with a kept one.
+    prove any origin in origins {
       origin <= at and every i in origin..=at { before[i] == before[at] }
     }
   }

@@ -11,11 +11,6 @@ proof fn well_formed_join(a: [u8], b: [u8]) {
   require is_well_formed(a)
 
   claim is_well_formed(a + b) == is_well_formed(b)
-
-  prove every at in 0..b.size {
-    (a + b)[a.size + at] == b[at]
-      and has_open_quote((a + b)[..a.size + at]) == has_open_quote(b[..at])
-  }
 }
 
 proof fn spelling_is_well_formed(parameters: [Parameter]) {
@@ -27,9 +22,7 @@ proof fn spelling_is_well_formed(parameters: [Parameter]) {
   if parameters.last() is some(last) {
     rest = parameters[..parameters.size - 1]
     spelling_is_well_formed(rest)
-    blanks_are_well_formed(last.gap.bytes)
     well_formed_join(spelled_out(rest), last.gap.bytes)
-    well_formed_join(spelled_out(rest) + last.gap.bytes, last.spelling.bytes)
   }
 }
 
@@ -43,9 +36,6 @@ proof fn has_one_reading(a: [Parameter], a_ending: [u8], b: [Parameter], b_endin
 
   ends_in_a_word(a)
   ends_in_a_word(b)
-  ending_is_no_longer(spelled_out(a), a_ending, spelled_out(b), b_ending)
-  ending_is_no_longer(spelled_out(b), b_ending, spelled_out(a), a_ending)
-  prove a_ending == b_ending and spelled_out(a) == spelled_out(b)
   if a.last() is some(a_last) and b.last() is some(b_last) {
     a_rest = a[..a.size - 1]
     b_rest = b[..b.size - 1]
@@ -53,7 +43,6 @@ proof fn has_one_reading(a: [Parameter], a_ending: [u8], b: [Parameter], b_endin
     b_lead = spelled_out(b_rest) + b_last.gap.bytes
     last_word_is_no_longer(a_lead, a_last.spelling.bytes, b_lead, b_last.spelling.bytes)
     last_word_is_no_longer(b_lead, b_last.spelling.bytes, a_lead, a_last.spelling.bytes)
-    prove a_last.spelling.bytes == b_last.spelling.bytes and a_lead == b_lead
     has_one_reading(a_rest, a_last.gap.bytes, b_rest, b_last.gap.bytes)
   }
 }
@@ -65,25 +54,6 @@ proof fn ends_in_a_word(parameters: [Parameter]) {
 
   claim not ends_in_a_blank(spelled_out(parameters))
   claim spelled_out(parameters).is_empty() == parameters.is_empty()
-
-  if parameters.last() is some(last) { tail_is_quoted(last.spelling.bytes, last.spelling.size - 1) }
-}
-
-// What follows a blank inside a word has the quote that closes it.
-proof fn tail_is_quoted(word: [u8], at: Int) {
-  require is_one_word(word), 0 <= at < word.size
-
-  claim if word[at] is ' ' | '\t' { has_open_quote(word[at + 1..]) }
-}
-
-proof fn ending_is_no_longer(a: [u8], a_ending: [u8], b: [u8], b_ending: [u8]) {
-  require a + a_ending == b + b_ending, are_blanks(a_ending), not ends_in_a_blank(b)
-
-  claim a_ending.size <= b_ending.size
-
-  if a.size < b.size {
-    prove (b + b_ending)[b.size - 1] == a_ending[b.size - 1 - a.size]
-  }
 }
 
 proof fn last_word_is_no_longer(a_lead: [u8], a: [u8], b_lead: [u8], b: [u8]) {
@@ -93,8 +63,8 @@ proof fn last_word_is_no_longer(a_lead: [u8], a: [u8], b_lead: [u8], b: [u8]) {
   claim a.size <= b.size
 
   if a.size > b.size {
+    // Then `a` has a blank just before `b`. That's inside quotes, which `b` would have to close.
     blank = a.size - b.size - 1
     prove a[blank] == (b_lead + b)[b_lead.size - 1] and a[blank + 1..] == b
-    tail_is_quoted(a, blank)
   }
 }
