@@ -40,6 +40,16 @@ test "check lists a bad line's problems" with scenarios {
   })
 }
 
+test "capitals matter, in the schema's file and in the entry" with scenarios {
+  with_entry("osi=Linux osi=linux OSI=Linux", () => {
+    write_file("schema", "osi enum Linux\n")
+    expect run_command(check_command).stdout.lines() == [
+      `boot/linux: osi=linux isn't allowed: osi takes one of "Linux"`,
+      `boot/linux: "OSI" isn't in the schema`,
+    ]
+  })
+}
+
 fn bad_input(message: Str) -> CommandResult {
   CommandResult { exit_code: 2, stderr: "bootparams: {message}\n" }
 }

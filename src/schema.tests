@@ -1,3 +1,5 @@
+import random
+
 fn rule_of(line: Str) -> Rule {
   schema = parse(line)
   some(:current(rule)) = schema.find("a") else panic("the line should declare a")
@@ -34,6 +36,59 @@ test "init's arguments are allowed only if the schema says so" {
   expect parse("-- unchecked").allows_init_arguments and not parse("").allows_init_arguments
 }
 
+table Choice | written: Str | meant: Str {
+  plain      | "on"         | "on"
+  capitals   | "On-2"       | "On-2"
+  spaced     | "\"a #b\""   | "a #b"
+  empty      | "\"\""       | ""
+}
+
+type Shape = flag | bool | text | range(Int, Int) | choices(Choice, List<Choice>)
+type Renames = Int where 0 <= it <= 12
+
+// A parameter's rule, and how many times it has been renamed.
+data Sample { shape: Shape, is_optional: Bool, renames: Renames }
+type Samples = List<Sample> where it.size <= 8
+
+// How a shape is written in a schema, and what that means.
+fn Shape.written_and_meant(self) -> (Text, Kind) {
+  match self {
+    :flag => ("flag", :flag)
+    :bool => ("bool", :bool)
+    :text => ("text", :text)
+    :range(a, b) => ("int {min(a, b)}..{max(a, b)}", :int(min(a, b), max(a, b)))
+    :choices(first, rest) => (
+      "enum {first.written} {rest.map(choice => choice.written).join(" ")}",
+      :choice([Text(first.meant)] + rest.map(choice => Text(choice.meant))),
+    )
+  }
+}
+
+test "a schema is read as it was written, in whatever order its lines are" (
+  samples: Samples,
+  allows_init_arguments: Bool,
+  seed: Int,
+) {
+  var lines: List<Text> = ["", "# ghost flag"]
+  if allows_init_arguments { lines.push("-- unchecked") }
+  for i, sample in samples {
+    optional = if sample.is_optional { "optional" } else { "" }
+    lines.push("P{i}-0\t{optional} {sample.shape.written_and_meant().0} # off")
+    for age in 1..=sample.renames { lines.push("P{i}-{age} alias P{i}-{age - 1}") }
+  }
+
+  var rng = random.new(seed)
+  rng.shuffle(edit lines)
+  schema = parse(lines.join("\n"))
+  expect schema.allows_init_arguments == allows_init_arguments
+  expect schema.declarations.size == samples.sum(sample => 1 + sample.renames)
+  for i, sample in samples {
+    rule = Rule { kind: sample.shape.written_and_meant().1, is_optional: sample.is_optional }
+    expect schema.find("P{i}_0") == some(:current(rule))
+    for age in 1..=sample.renames { expect schema.find("P{i}-{age}") == some(:alias("P{i}-0")) }
+  }
+}
+
 test "a mistake is reported with its line" {
   line = each(
     "a",
@@ -56,6 +111,7 @@ test "a mistake is reported with its line" {
     "\"a b\" flag",
     "\"\" flag",
     "-- flag",
+    "-- not unchecked",
     "o_k bool",
     "o_k alias o-k",
   )

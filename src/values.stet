@@ -44,6 +44,11 @@ pub fn Rule.allows(self, value: Str?) -> Bool {
     }
   }
 
+  // A number that's in range isn't refused if it's written in plain decimal.
+  claim if @kind is :int(low, high) and value is some(text) {
+    if any number in low..=high { text.bytes == signed_decimal(number) } { result }
+  }
+
   text = value else return @kind is :flag or @is_optional
   match @kind {
     :flag => false
