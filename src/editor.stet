@@ -53,3 +53,8 @@ test "a draft that isn't changed gives back its line" {
 }
 
 expect line_of("# note\nro \r\n\n  quiet a=\"b\nc\"\n# old=1") == `ro quiet a="b c"`
+
+test "every line of a long draft is read" {
+  words = List.filled_by(200, i => "a={i}")
+  expect line_of(words.join(each("\n", "\n\n# note\n"))) == words.join(" ")
+}

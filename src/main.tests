@@ -86,6 +86,37 @@ test "a confirmed line replaces the entry" with scenarios {
   })
 }
 
+test "the review has every note and problem, and check has every problem" with scenarios {
+  line = "read_only ro verbosity=3 loglevel=4 disk shell=maybe"
+  problems = [
+    "verbosity is an old name for loglevel",
+    "root isn't allowed: root takes a value",
+    "shell=maybe isn't allowed: shell takes one of 0, 1, n, y, N, Y, no, yes, off, on",
+  ]
+
+  with_entry(line, () => {
+    write_file("schema", "{site_schema}\nread_only alias ro\ndisk alias root\nshell bool")
+    expect run_command(rewrite_command).stdout.lines() == [
+      "Current:  {line}",
+      "Proposed: ro verbosity=3 loglevel=4 root shell=maybe",
+      "  note: read_only is dropped, since ro already says the same",
+      "  note: verbosity=3 is left for you to settle, since the line gives loglevel another value",
+      "  note: disk is renamed to root",
+      "  problem: {problems[0]}",
+      "  problem: {problems[1]}",
+      "  problem: {problems[2]}",
+      "This line can't be written. [e]dit, [n]o: ",
+    ]
+
+    expect run_command(check_command).stdout.lines() == [
+      "boot/linux: read_only is an old name for ro",
+      "boot/linux: {problems[0]}",
+      "boot/linux: disk is an old name for root",
+      "boot/linux: {problems[2]}",
+    ]
+  })
+}
+
 test "the review shows all of a line, however long it is" with scenarios {
   padding = "root=".pad_end(each(400, 5000), 'x')
   with_entry("{padding} verbosity=3", () => {

@@ -63,3 +63,9 @@ grep -rqx 'loglevel=5' drafts
 review 'verbosity=3' 'sh -c "sed -i y/35/57/ \$0; grep -q =5 \$0"' 'e\ne\ny\n' 0
 expect_line 'loglevel=5'
 grep -rqx 'loglevel=7' drafts
+
+# The review goes on if the draft can't be written.
+export TMPDIR="$PWD/drafts/missing"
+review 'verbosity=3' 'sed -i s/3/5/' 'e\ny\n' 0
+grep -q "The line wasn't edited: " out
+expect_line 'loglevel=3'
