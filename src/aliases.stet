@@ -129,6 +129,7 @@ fn replace_aliases(schema: Schema, original: [Parameter]) -> Replaced {
         and every earlier in 0..k { origins[earlier] < origin }
     }
 
+    // So far, just the redundant aliases have been left out.
     invariant every at in 0..index { origins.has(at) == not is_redundant(schema, original, at) }
 
     some(:alias(replacement)) = schema.find(parameter.name()) else {
