@@ -35,6 +35,13 @@ test "an alias that may override the parameters since its replacement is renamed
   expect rewritten(`old_name="1" ro new-name=1 read_only`) == "ro new-name=1 ro"
 }
 
+test "an alias whose meaning depends on its place is renamed, though its replacement follows" {
+  // Each count is of the page size that comes before it.
+  pages = schema.parse("hugepagesz enum 1G 2M\nhugepages int\nnr_hugepages alias hugepages")
+  expect rewrite(pages, "hugepagesz=1G nr_hugepages=4 hugepagesz=2M hugepages=4").text
+    == "hugepagesz=1G hugepages=4 hugepagesz=2M hugepages=4"
+}
+
 test "an alias that disagrees with another name is left for the administrator" {
   text = each(
     "old_name=1 new_name=2",
