@@ -92,6 +92,14 @@ spec fn only(settings: [Setting], name: [u8]) -> [Setting] {
 
 // These say what the administrator relies on, whatever the rule for dropping an alias may be.
 pub proof fn no_setting_is_lost(schema: Schema, text: Str, names: [List<u8>], name: [u8]) {
+  // The kernel is told the same things in the same order, though one that was said twice running
+  // may be said once. So each keeps its neighbors, as `hugepages` needs its `hugepagesz`.
+  claim if command_line.parse(text) returns old_line
+      and command_line.parse(rewrite(schema, text).text) returns new_line {
+    settings_in(schema, new_line.kernel_parameters()).deduped()
+      == settings_in(schema, old_line.kernel_parameters()).deduped()
+  }
+
   // Of any names that override each other, as `ro` and `rw` do, the same one wins, with the same
   // value. So no setting appears or vanishes either.
   claim if command_line.parse(text) returns old_line
