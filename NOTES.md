@@ -1,9 +1,11 @@
 # Notes
 
 ## Open questions
-- **Should an alias that repeats its replacement always be dropped?** In `ro rw read_only` that
-  would make the root writable, against rule 3. A schema doesn't say which parameters override each
-  other, so we rename such an alias, and get `ro rw ro`. The cost is a repeat that's often needless.
+- **When should an alias that repeats its replacement be dropped?** We drop it only if the two are
+  side by side, and otherwise rename it. A schema doesn't say which parameters affect each other,
+  and dropping would break rule 3 in `ro rw read_only`, or in
+  `hugepagesz=1G nr_hugepages=4 hugepagesz=2M hugepages=4`. The cost is a repeat that's often
+  needless. If any of your parameters counts its repeats, we should never drop one.
 - **What is the site's entry format?** SPEC.md doesn't give it. We take an entry to be a text file
   with exactly one `cmdline:` line, and treat the rest as bytes to keep. Only src/entry.stet knows
   this.
@@ -31,9 +33,7 @@
 - As in the kernel, `-` and `_` are the same in a name, and capitals matter.
 - A parameter may be repeated, as `console` often is, and each of its values is checked.
 - An alias is renamed where it stands, to the newest name if there's a chain of them. It's dropped
-  if its replacement is already on the line and all their values are the same, apart from quoting.
-  But if it follows the last mention of its replacement, with another parameter in between, it's
-  renamed.
+  if it's right beside its replacement and all their values are the same, apart from quoting.
 - An integer fits in 64 signed bits, and has no leading zero, plus sign or suffix such as `M`.
 - A line is refused if it has an unclosed quote, an ASCII control character other than a tab, or,
   outside quotes, a character with the byte A0 (such as "à"), which the kernel takes for a blank.

@@ -45,15 +45,13 @@ spec fn new_spelling(schema: Schema, parameters: [Parameter], own: Parameter) ->
   }
 }
 
-// This alias only repeats its replacement, which comes later, or has nothing else in between.
+// This alias only repeats its replacement, which is right beside it.
 spec fn is_redundant(schema: Schema, parameters: [Parameter], at: Int) -> Bool {
   own = parameters.get(at) else return false
   is_alias(schema, own) and has_one_value(schema, parameters, own) and any i, twin in parameters {
     not is_alias(schema, twin)
       and setting_of(schema, twin) == setting_of(schema, own)
-      and every between in i..at {
-        setting_of(schema, parameters[between]) == setting_of(schema, own)
-      }
+      and (i == at - 1 or i == at + 1)
   }
 }
 
@@ -123,6 +121,7 @@ pub proof fn no_setting_is_lost(schema: Schema, text: Str, names: [List<u8>], na
     before = old_line.kernel_parameters()
     after = new_line.kernel_parameters()
     only_repeats_are_dropped(schema, before, after, proposal.origins)
+    keeps_order(settings_in(schema, before), settings_in(schema, after), proposal.origins)
     keeps_last_word(
       settings_in(schema, before),
       settings_in(schema, after),

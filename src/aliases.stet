@@ -9,7 +9,7 @@ part alias_rules, proofs/aliases
 
 pub type Action =
   | rename
-  | drop      // The replacement is already on the line, with the same value.
+  | drop      // The replacement is right beside it, with the same value.
   | conflict  // The line gives the setting another value under another name, so this one stays.
 
 pub data Change { parameter: Parameter, replacement: Text, action: Action }
@@ -55,20 +55,23 @@ fn action_for(mentions: [Mention], at: Size) -> Action {
   claim (result is :conflict) == not (is_one_name or is_one_value)
   claim (result is :drop)
     == (not is_one_name and is_one_value and any i, other in mentions {
-      other.written == own.current
-        and every between in i..at { mentions[between].current == own.current }
+      other.written == own.current and (i == at - 1 or i == at + 1)
     })
 
   alias = mentions[at]
   related = mentions.filter(other => other.current == alias.current)
   if related.all(other => other.written == alias.written) { return :rename }
   if related.any(other => other.value != alias.value) { return :conflict }
-  twin = mentions.find_last_where(other => other.written == alias.current) else return :rename
 
-  // A parameter can also override one with another name. So in `ro rw read_only`, the alias is what
-  // makes the root read-only, and it has to keep its place.
-  may_override = twin < at and mentions[twin..at].any(other => other.current != alias.current)
-  if may_override { :rename } else { :drop }
+  // Any parameter between the two may override one of them, as in `ro rw read_only`, or change
+  // what it means, as `hugepagesz` does for `hugepages`. Then both have to keep their places.
+  is_beside_twin =
+    is_written(mentions, at - 1, alias.current) or is_written(mentions, at + 1, alias.current)
+  if is_beside_twin { :drop } else { :rename }
+}
+
+fn is_written(mentions: [Mention], at: Int, name: Str) -> Bool {
+  mentions.get(at) is some(mention) and mention.written == name
 }
 
 fn renamed(parameter: Parameter, name: Str) -> Parameter {

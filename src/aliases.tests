@@ -21,18 +21,20 @@ test "an alias is renamed in place, and keeps its quoting" {
   expect rewritten("old_name=old_name old_name=2") == "new_name=old_name new_name=2"
 }
 
-test "an alias that repeats its replacement is dropped" {
-  expect rewritten(`old_name="1" ro read_only new-name=1 oldest=1 old_name=1`) == "ro new-name=1"
+test "an alias that repeats its replacement is dropped, if it's right beside it" {
+  expect rewritten(`old_name="1" ro read_only new-name=1 oldest=1 old_name=1`)
+    == "new_name=\"1\" ro new-name=1 new_name=1"
+  expect rewritten(`old_name="1" new-name=1 oldest=1 read_only ro`) == "new-name=1 ro"
   expect actions("old_name=1 new_name=1") == [:drop]
   expect rewrite(schema.parse(site), "ro read_only").changes[0].message()
     == "read_only is dropped, since ro already says the same"
 }
 
-test "an alias that may override the parameters since its replacement is renamed, not dropped" {
+test "an alias with another parameter between it and its replacement is renamed, not dropped" {
   expect rewritten("ro rw read_only") == "ro rw ro"
-  expect rewritten("read_only rw ro") == "rw ro"
-  expect rewritten("ro rw read_only rw ro") == "ro rw rw ro"
-  expect rewritten(`old_name="1" ro new-name=1 read_only`) == "ro new-name=1 ro"
+  expect rewritten("read_only rw ro") == "ro rw ro"
+  expect rewritten("ro rw read_only rw ro") == "ro rw ro rw ro"
+  expect rewritten(`old_name="1" ro new-name=1 read_only`) == `new_name="1" ro new-name=1 ro`
 }
 
 test "an alias whose meaning depends on its place is renamed, though its replacement follows" {

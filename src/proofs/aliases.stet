@@ -82,12 +82,13 @@ spec fn is_repeat(settings: [Setting], origins: [Size], at: Int) -> Bool {
   own = settings.get(at) else return false
   (every other in settings {
     if other.name == own.name { other == own }
-  })
-    and any i, twin in settings {
-      twin.name == own.name
-        and origins.has(i)
-        and every between in i..at { settings[between].name == own.name }
-    }
+  }) and has_kept_twin(settings, origins, at)
+}
+
+spec fn has_kept_twin(settings: [Setting], origins: [Size], at: Int) -> Bool {
+  any origin in origins {
+    (origin == at - 1 or origin == at + 1) and settings.get(origin) == settings.get(at)
+  }
 }
 
 spec fn drops_only_repeats(before: [Setting], after: [Setting], origins: [Size]) -> Bool {
@@ -116,6 +117,26 @@ proof fn only_repeats_are_dropped(
   prove every i, parameter in before { is_alias(schema, parameter) or origins.has(i) }
   prove every at in 0..before.size {
     if is_redundant(schema, before, at) { is_repeat(settings, origins, at) }
+  }
+}
+
+proof fn keeps_order(before: [Setting], after: [Setting], origins: [Size]) {
+  require is_selection(before, after, origins)
+  require every at in 0..before.size { origins.has(at) or has_kept_twin(before, origins, at) }
+  decreases before.size
+
+  claim after.deduped() == before.deduped()
+
+  if before.size > 0 {
+    last = before.size - 1
+    if not origins.has(last) {
+      keeps_order(before[..last], after, origins)
+    } else if last > 0 and not origins.has(last - 1) and before[last - 1] == before[last] {
+      // It makes no difference which of two equal neighbors is the one that's kept.
+      keeps_order(before[..last], after, origins[..after.size - 1] + [last - 1])
+    } else {
+      keeps_order(before[..last], after[..after.size - 1], origins[..after.size - 1])
+    }
   }
 }
 
