@@ -1,0 +1,23 @@
+#!/bin/sh
+# Reviews inputs whose parts all bear on each other. Each takes under a second, and would take
+# minutes if every part were compared with the rest.
+set -eu
+
+count=100000
+
+# review LINE PROPOSED: checks what's proposed for the line, without waiting for minutes.
+review() {
+  printf 'cmdline: %s\n' "$1" > entry
+  code=0
+  timeout 20 "$PROGRAM" rewrite entry --schema schema --backups backups < /dev/null > out 2> err ||
+    code=$?
+  [ "$code" = 1 ] || { echo "expected exit code 1, but got $code: $(head -c 40 entry)"; exit 1; }
+  printf 'Proposed: %s\n' "$2" > expected
+  sed -n 2p out | cmp - expected
+}
+
+# Prints its argument for each number up to the count, with that number in place of any &.
+words() { seq $count | sed "s/.*/$1/" | paste -sd ' '; }
+
+printf 'new text\nold alias new\n' > schema
+review "$(words old=1)" "$(words new=1)"
