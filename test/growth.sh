@@ -21,3 +21,15 @@ words() { seq $count | sed "s/.*/$1/" | paste -sd ' '; }
 
 printf 'new text\nold alias new\n' > schema
 review "$(words old=1)" "$(words new=1)"
+review "$(words 'old=1 new=1')" "$(words new=1)"
+review "$(words 'old=& new=&')" "$(words 'old=& new=&')"
+
+seq $count | sed 's/.*/new& text\nold& alias new&/' > schema
+review "$(words 'old&=1')" "$(words 'new&=1')"
+
+# One name has been renamed again and again. The schema lists its names in either order.
+for order in cat tac; do
+  { seq $count | awk '{ print "name" $1 - 1, "alias name" $1 }'; echo "name$count flag"; } |
+    $order > schema
+  review name0 "name$count"
+done
