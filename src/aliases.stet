@@ -33,10 +33,46 @@ fn mention_of(schema: Schema, parameter: Parameter) -> Mention {
   Mention { written, current, value: parameter.value() }
 }
 
+// The settings that a line gives under more than one name, and those with more than one value.
+data Variety { of_names: Set<Text>, of_values: Set<Text> }
+
+fn variety_in(mentions: [Mention]) -> Variety {
+  claim is_variety_of(mentions, result)
+
+  var firsts = Map<Text, Size>(), of_names = Set<Text>(), of_values = Set<Text>()
+  for at, mention in mentions {
+    invariant every setting, first in firsts { first < at and mentions[first].current == setting }
+    invariant every i in 0..at {
+      firsts.get(mentions[i].current) is some(first)
+        and (mentions[i].written == mentions[first].written or of_names.has(mentions[i].current))
+        and (mentions[i].value == mentions[first].value or of_values.has(mentions[i].current))
+    }
+
+    invariant every setting in of_names {
+      firsts.get(setting) is some(first) and any other in mentions {
+        other.current == setting and other.written != mentions[first].written
+      }
+    }
+
+    invariant every setting in of_values {
+      firsts.get(setting) is some(first) and any other in mentions {
+        other.current == setting and other.value != mentions[first].value
+      }
+    }
+
+    first = mentions[firsts.get_or_insert(mention.current, at)]
+    if mention.written != first.written { _ = of_names.add(mention.current) }
+    if mention.value != first.value { _ = of_values.add(mention.current) }
+  }
+
+  Variety { of_names, of_values }
+}
+
 // The kernel usually takes the last of a setting's values, and sometimes all of them, as with
 // `console`. So an alias is dropped only if there's a single value, when neither can change.
-fn action_for(mentions: [Mention], at: Size) -> Action {
+fn action_for(mentions: [Mention], variety: Variety, at: Size) -> Action {
   require at < mentions.size
+  proved require is_variety_of(mentions, variety)
 
   // No alias leads to another alias.
   proved require every other in mentions {
@@ -59,9 +95,8 @@ fn action_for(mentions: [Mention], at: Size) -> Action {
     })
 
   alias = mentions[at]
-  related = mentions.filter(other => other.current == alias.current)
-  if related.all(other => other.written == alias.written) { return :rename }
-  if related.any(other => other.value != alias.value) { return :conflict }
+  if not variety.of_names.has(alias.current) { return :rename }
+  if variety.of_values.has(alias.current) { return :conflict }
 
   // Any parameter between the two may override one of them, as in `ro rw read_only`, or change
   // what it means, as `hugepagesz` does for `hugepages`. Then both have to keep their places.
@@ -121,6 +156,7 @@ fn replace_aliases(schema: Schema, original: [Parameter]) -> Replaced {
   }
 
   mentions = original.map(parameter => mention_of(schema, parameter))
+  variety = variety_in(mentions)
   var parameters = List<Parameter>(), changes = List<Change>()
   spec var origins = List<Size>()
   for index, parameter in original {
@@ -142,7 +178,7 @@ fn replace_aliases(schema: Schema, original: [Parameter]) -> Replaced {
     }
 
     proof mentions_agree(schema, original, mentions, index)
-    action = action_for(mentions, index)
+    action = action_for(mentions, variety, index)
     prove (action is :drop) == is_redundant(schema, original, index)
     changes.push(Change { parameter, replacement, action })
     match action {

@@ -76,7 +76,7 @@ pub fn parse(text: Str) -> Schema {
       fail SchemaError { line_number, message: e.message }
     }
 
-    draft.declarations[key_of(name)] = :alias(newest)
+    draft.shorten_chain(name, newest)
   }
 
   Schema { declarations: draft.declarations, allows_init_arguments: draft.allows_init_arguments }
@@ -177,4 +177,25 @@ fn Draft.newest_name(self, alias: Str) -> Text {
   }
 
   fail Mistake { message: "the aliases from {alias} go round in a circle" }
+}
+
+// Points every alias from this one on straight at `newest`, so that no chain is followed twice.
+fn Draft.shorten_chain(edit self, alias: Str, newest: Str) {
+  proved require is_name(newest.bytes)
+
+  claim if (old self).find(alias) is some(:alias(_)) { @find(alias) == some(:alias(newest)) }
+  claim every key: Text {
+    @declarations.get(key) == (old @declarations).get(key)
+      or ((old @declarations).get(key) is some(:alias(_))
+        and @declarations.get(key) == some(:alias(newest)))
+  }
+
+  var name: Text = alias
+  while @find(name) is some(:alias(next)) {
+    invariant name == alias or @find(alias) == some(:alias(newest))
+
+    replacement = copy next
+    @declarations[key_of(name)] = :alias(newest)
+    name = replacement
+  }
 }

@@ -1,5 +1,5 @@
 #!/bin/sh
-# Reviews inputs whose parts all bear on each other. Each takes under a second, and would take
+# Reviews inputs whose parts all bear on each other. Each takes about a second, and would take
 # minutes if every part were compared with the rest.
 set -eu
 

@@ -7,6 +7,16 @@ spec fn is_mention_of(schema: Schema, parameter: Parameter, mention: Mention) ->
     and mention.value == parameter.value()
 }
 
+spec fn is_variety_of(mentions: [Mention], variety: Variety) -> Bool {
+  every own in mentions {
+    variety.of_names.has(own.current) == (any other in mentions {
+      other.current == own.current and other.written != own.written
+    })
+      and variety.of_values.has(own.current)
+        == (any other in mentions { other.current == own.current and other.value != own.value })
+  }
+}
+
 spec fn keeps_gaps(before: [Parameter], after: [Parameter], origins: [Size]) -> Bool {
   origins.size == after.size and every k, origin in origins {
     origin < before.size and after[k].gap == before[if k == 0 { 0 } else { origin }].gap
