@@ -158,6 +158,25 @@ test "a line that needs no change isn't written again" with scenarios {
   })
 }
 
+test "a pipe that keeps saying yes doesn't keep the review going" with scenarios {
+  (line, exit_code) = each(("ro", 0), ("loglevel=8", 1))
+  with_entry(line, () => {
+    outcome = run_command(rewrite_command, input: "y\n".repeat(100))
+    expect outcome.stdout.count("[n]o: ") == 1 and outcome.exit_code == exit_code
+    expect is_untouched(line)
+  })
+}
+
+test "at a terminal, an answer that wasn't offered is asked again" with scenarios {
+  with_entry("verbosity=3", () => {
+    process = start_command(rewrite_command, has_terminal: true)
+    process.type_text("\ryep\ry\r")
+    expect process.wait_for_exit(1m) == 0
+    expect process.stdout().count("Replace the entry?") == 3
+    expect read_file("boot/linux") == entry_with("loglevel=3")
+  })
+}
+
 test "a line that couldn't be shown isn't written" with scenarios {
   with_entry("verbosity=3", () => {
     process = start_command(rewrite_command, piped_input: "y\n".bytes)
