@@ -1,6 +1,7 @@
 // Shows the administrator the proposed line, and asks what to do with it.
 import io
 import system
+import unix { Terminal }
 import ./aliases
 import ./approval { Approved, Verdict }
 import ./editor
@@ -112,6 +113,11 @@ spec fn means_yes(line: [u8]) -> Bool {
 fn ask(question: Str, answers: [Answer]) -> Answer {
   claim if succeeds and result is :yes {
     last io.read_stdin_line returned some(line) and means_yes(line)
+  }
+
+  // Only a person can learn from being asked again. A program would say the same forever.
+  claim before io.read_stdin_line {
+    io.read_stdin_line never called or Terminal.is_terminal(:input) returned true
   }
 
   loop {
