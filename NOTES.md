@@ -41,7 +41,8 @@
 - A schema is refused if it declares a name twice, or has an alias that leads to no parameter.
 - The review shows a character that could move the cursor or reorder the text as U+FFFD. The entry
   gets the character itself.
-- The end of the input counts as no. An answer that wasn't offered, or a blank one, is asked again.
+- The end of the input counts as no. An answer that wasn't offered, or a blank one, is asked again
+  at a terminal, and counts as no from a pipe or a file.
 - If the editor fails, the proposed line stays as it was, and anything it saved is kept in a file
   that the review names.
 - An entry that needs no change is synced, but isn't written or backed up.

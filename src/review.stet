@@ -109,7 +109,7 @@ spec fn means_yes(line: [u8]) -> Bool {
   typed == "y".bytes or typed == "yes".bytes
 }
 
-// The end of the input counts as no. Any other answer, even a blank one, has to be given again.
+// The end of the input counts as no. So does an answer that wasn't offered, except at a terminal.
 fn ask(question: Str, answers: [Answer]) -> Answer {
   claim if succeeds and result is :yes {
     last io.read_stdin_line returned some(line) and means_yes(line)
@@ -130,6 +130,11 @@ fn ask(question: Str, answers: [Answer]) -> Answer {
     typed = line.utf8_lossy().trim().lower_ascii()
     for answer in answers {
       if typed == answer.letter() or typed == answer.word { return answer }
+    }
+
+    if not Terminal.is_terminal(:input) {
+      say("that answer wasn't offered, so it counts as no")
+      return :no
     }
   }
 }

@@ -37,6 +37,7 @@ test "$(stat -c %a boot/linux)" = 640
 test "$(stat -c %a var/backups/linux.1.bak)" = 600
 test "$(ls -A boot)" = linux
 expect_exit 0 "$PROGRAM" check boot/linux --schema schema
+yes | expect_exit 0 timeout 20 "$PROGRAM" rewrite boot/linux --schema schema --backups var/backups
 echo n | expect_exit 0 "$PROGRAM" rewrite links/linux --schema schema --backups var/backups
 
 # The backups may be kept beside the entry.
