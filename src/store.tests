@@ -12,12 +12,12 @@ fn disk_with_entry() -> FakeDisk {
 
 with Fs, Disk, FileInfo, FileControl = disk_with_entry()
 
-fn add_quiet() -> Text {
+fn add_quiet(path: Path = "boot/linux", backups: Path = "backups") -> Text {
   :approved(line) = approval.judge(schema.parse("ro flag\nquiet flag"), "ro quiet") else {
     panic("the schema allows this line")
   }
 
-  replace_line("boot/linux", entry.parse(old_entry), line, "backups")
+  replace_line(path, entry.parse(old_entry), line, backups)
 }
 
 fn has(path: Str, contents: Str) -> Bool { Fs.files.get(path) == contents.bytes }
@@ -86,6 +86,13 @@ test "after a power cut the entry is the old one, or else the new one with a who
   }
 
   if Fs.files.has("backups/linux.1.bak") { expect has("backups/linux.1.bak", old_entry) }
+}
+
+test "a backup lasts in folders that have only just been made, as by mkdir -p" {
+  io.make_folders("var/lib/backups", durable: false)
+  _ = add_quiet(backups: "var/lib/backups")
+  Disk.restart(each(0..10))
+  expect has("boot/linux", new_entry) and has("var/lib/backups/linux.1.bak", old_entry)
 }
 
 // Returns the entry's own path, or that of a link which leads to it from another folder.
