@@ -95,6 +95,40 @@ test "a backup lasts in folders that have only just been made, as by mkdir -p" {
   expect has("boot/linux", new_entry) and has("var/lib/backups/linux.1.bak", old_entry)
 }
 
+// Makes the folder TOP/a/b/c, of which only the first few levels are synced. Returns its path, or
+// that of a link which leads to it or into it.
+fn each_new_folder(top: Path) -> Path {
+  levels: List<Path> = [top, "{top}/a", "{top}/a/b", "{top}/a/b/c"]
+  synced = each(0..levels.size)
+  for depth, level in levels { io.make_folders(level, durable: depth < synced) }
+  match each(0..3) {
+    0 => levels[3]
+    1 => {
+      file_details.make_symlink(levels[3], "link")
+      "link"
+    }
+    else => {
+      file_details.make_symlink(levels[1], "link")
+      "link/b/c"
+    }
+  }
+}
+
+test "a backup lasts, whichever folders on the way to it weren't synced" {
+  _ = add_quiet(backups: each_new_folder("var"))
+  Disk.restart(each(0..10))
+  expect has("var/a/b/c/linux.1.bak", old_entry)
+}
+
+test "an entry that's replaced or synced lasts, whichever folders on the way to it weren't" {
+  path: Path = "{each_new_folder("site")}/linux"
+  is_replaced = each(false, true)
+  io.save("site/a/b/c/linux", if is_replaced { old_entry } else { new_entry }, durable: false)
+  if is_replaced { _ = add_quiet(path, "boot") } else { sync_entry(path) }
+  Disk.restart(each(0..10))
+  expect has("site/a/b/c/linux", new_entry)
+}
+
 // Returns the entry's own path, or that of a link which leads to it from another folder.
 fn each_way_to_the_entry() -> Path {
   io.make_folders("links")
