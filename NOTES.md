@@ -46,6 +46,7 @@
 - If the editor fails, the proposed line stays as it was, and anything it saved is kept in a file
   that the review names.
 - An entry that needs no change is synced, but isn't written or backed up.
+- The folders above the entry and its backup are synced too, apart from any that you can't read.
 - The backup folder is made if it's missing. A backup has mode 0600, and is never overwritten or
   deleted. Entries with the same file name share a folder's numbering.
 - A replaced entry keeps its mode. If it's a symbolic link, the file that it leads to is replaced.

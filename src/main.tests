@@ -233,7 +233,7 @@ test "whatever fails, the entry is the old one, or the new one with a whole back
 
 test "a run that finds nothing to change makes an earlier run's change last" with scenarios {
   with_entry("verbosity=3", () => {
-    faults = "error(Disk.sync_yielding, 5, failed(other)), late_power_loss(after_failed_sync, 1)"
+    faults = "error(Disk.sync_yielding, 10, failed(other)), late_power_loss(after_failed_sync, 1)"
     expect simulate(replay: faults, () => run_command(rewrite_command, input: "y\n")).exit_code == 4
     expect run_command(rewrite_command).exit_code == 0
     power_loss()
@@ -243,7 +243,7 @@ test "a run that finds nothing to change makes an earlier run's change last" wit
 
 test "an entry that needs no change, but can't be synced, exits with 4" with scenarios {
   with_entry("ro", () => {
-    syncs = each(0, 1)
+    syncs = each(0..4)
     scenarios.main_host().edit_disk(disk => { disk.syncs_before_failure = syncs })
     outcome = run_command(rewrite_command)
     expect outcome.exit_code == 4 and outcome.stderr.contains("may not be safely on the disk")
@@ -278,7 +278,7 @@ test "a change that's made during the review isn't overwritten" with scenarios {
 
 test "a change that's made during the backup isn't overwritten" with scenarios {
   with_entry("verbosity=3", () => {
-    operation = each(1..=60)
+    operation = each(1..=90)
     (outcome, is_changed) = sim.pause_at_file_operation(
       operation,
       1m,
@@ -290,7 +290,7 @@ test "a change that's made during the backup isn't overwritten" with scenarios {
       },
     )
 
-    if operation == 60 { expect is_changed is none }  // So no operation was left out.
+    if operation == 90 { expect is_changed is none }  // So no operation was left out.
     if is_changed == true {
       expect read_file("boot/linux") == entry_with("ro")
       expect outcome.exit_code == if outcome.stdout.contains("needs no change") { 0 } else { 3 }

@@ -1,6 +1,5 @@
 // Replaces a boot entry, once its backup is safely on the disk. Nothing else writes to an entry.
 import file_changes { Snapshot }
-import file_details
 import io
 import system
 import ./approval { Approved }
@@ -31,6 +30,7 @@ pub fn replace_line(path: Path, entry: Entry, line: Approved, backups: Path) -> 
     files.read,
     io.make_folders,
     io.lock,
+    io.sync_parent,
     io.save_new_private,
     Snapshot.replace_if_unchanged,
   ]
@@ -43,6 +43,7 @@ pub fn replace_line(path: Path, entry: Entry, line: Approved, backups: Path) -> 
   if current.bytes != original { fail SaveError.changed }
 
   backup = back_up(path, original, backups) catch e { fail SaveError.not_backed_up(e) }
+  sync_way_to(path) catch e { fail SaveError.not_replaced(e) }
   current.replace_if_unchanged(path, entry.with_line(line.text)) catch e {
     fail match e.reason {
       :changed => SaveError.changed
@@ -57,9 +58,19 @@ pub fn replace_line(path: Path, entry: Entry, line: Approved, backups: Path) -> 
 // A run that was killed, or whose last sync failed, may have replaced the entry only in memory, and
 // so may a `cp` of a backup. So call this before saying that an entry needs no change.
 pub fn sync_entry(path: Path) {
-  file = file_details.resolve_link(path)
-  io.sync(file)
-  io.sync_parent(file)
+  io.sync(path)
+  sync_way_to(path)
+}
+
+// A power cut takes a file away with any folder above it whose name isn't synced, as after a
+// `mkdir -p`. This syncs each name from the file's own up to the root, wherever links have led.
+// Stet warns that it can't trace these paths, but the limits do allow syncing above a listed one.
+fn sync_way_to(path: Path) {
+  var place = system.any_path(io.real_path(path))
+  while place.parent() is some(parent) {
+    io.sync_parent(place)
+    place = parent
+  }
 }
 
 fn lock_folder(folder: Path) -> io.Lock {
@@ -72,6 +83,7 @@ fn back_up(path: Path, contents: [u8], backups: Path) -> Text {
   file_name = path.name() else fail io.error(path, :invalid)
   name = next_backup_name(system.decode_file_name(file_name.bytes), io.list_names(backups))
   backup: Path = "{backups}/{name}"
+  sync_way_to(backups)
   io.save_new_private(backup, contents)
   backup.display()
 }

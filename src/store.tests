@@ -1,3 +1,4 @@
+import file_details
 import system { FakeDisk }
 import ./schema
 
@@ -42,14 +43,18 @@ test "the backup is written in full and synced before the entry is touched" {
   }
 }
 
+// The first syncs are of the new folder, both names in /here/backups, and the backup's bytes and
+// name. Then come the three names in /here/boot/linux, and the new entry's bytes and name.
+const backup_syncs = 5
+const entry_way_syncs = 3
+
 test "if any step of the backup fails, the entry is untouched" {
   match each(0..5) {
     0 => Fs.free_bytes = old_entry.size - 1
     1 => Fs.files["backups"] = []
     2 => Disk.draft_in_turn.answer_next(:failed(:denied))
     3 => Disk.publish.answer_next(:failed(:other))
-    // The syncs are of the folder's name, the backup's bytes and the backup's name.
-    else => Disk.syncs_before_failure = each(0..3)
+    else => Disk.syncs_before_failure = each(0..backup_syncs)
   }
 
   expect add_quiet() fails :not_backed_up(_)
@@ -63,8 +68,14 @@ test "an entry that can't be written is left as it was" {
   expect has("boot/linux", old_entry)
 }
 
+test "an entry whose folders can't be synced is left as it was" {
+  Disk.syncs_before_failure = backup_syncs + each(0..entry_way_syncs)
+  expect add_quiet() fails :not_replaced(_)
+  expect has("boot/linux", old_entry)
+}
+
 test "a failure of the last sync isn't reported as success, or as no change" {
-  Disk.syncs_before_failure = 4
+  Disk.syncs_before_failure = backup_syncs + entry_way_syncs + 1
   expect add_quiet() fails :in_doubt(_, "backups/linux.1.bak")
 }
 

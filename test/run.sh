@@ -40,6 +40,13 @@ expect_exit 0 "$PROGRAM" check boot/linux --schema schema
 yes | expect_exit 0 timeout 20 "$PROGRAM" rewrite boot/linux --schema schema --backups var/backups
 echo n | expect_exit 0 "$PROGRAM" rewrite links/linux --schema schema --backups var/backups
 
+# So may the backup folder.
+mkdir -p far/away
+ln -s ../far/away links/backups
+cp entry boot/other
+echo y | expect_exit 0 "$PROGRAM" rewrite boot/other --schema schema --backups links/backups
+cmp entry far/away/other.1.bak
+
 # The backups may be kept beside the entry.
 echo y | expect_exit 0 "$PROGRAM" rewrite entry --schema schema --backups .
 cmp entry boot/linux
