@@ -186,6 +186,14 @@ test "a line that couldn't be shown isn't written" with scenarios {
   })
 }
 
+test "the backup folder can be spelled in any way" with scenarios {
+  with_entry("verbosity=3", () => {
+    folder = each("boot", "boot/", "./boot", "boot/.", "boot/./", "boot/./.", "boot/../boot")
+    outcome = run_command("rewrite boot/linux --schema schema --backups {folder}", input: "y\n")
+    expect outcome.exit_code == 0 and read_file("boot/linux.1.bak") == entry_with("verbosity=3")
+  })
+}
+
 test "a failed backup exits with 3" with scenarios {
   with_entry("verbosity=3", () => {
     outcome = run_command("rewrite boot/linux --schema schema --backups schema/x", input: "y\n")
