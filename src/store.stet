@@ -75,7 +75,7 @@ fn sync_way_to(path: Path) {
 
 fn lock_folder(folder: Path) -> io.Lock {
   io.make_folders(folder)
-  io.lock("{folder}/")
+  io.lock(folder)
 }
 
 // A backup is private, since a command line can hold a password.
