@@ -38,6 +38,13 @@ expect_line 'ro loglevel=1'
 review 'loglevel=3' 'sed -i s/3/4/' 'e\nn\n' 1
 expect_line 'loglevel=3'
 
+# An edit that isn't UTF-8 can't be written, since its bytes were lost. It can still be mended.
+printf 'root text\n' >> schema
+review 'root=a' "sed -i '1s/a/caf\\xe9/'" 'e\ny\n' 1
+expect_line 'root=a'
+review 'root=a' "sed -i -e '1s/caf.*/cafe/;t' -e '1s/a/caf\\xe9/'" 'e\ne\ny\n' 0
+expect_line 'root=cafe'
+
 # A second edit starts from the first.
 review 'verbosity=3' 'sed -i "1s/$/ ro/"' 'e\ne\ny\n' 0
 expect_line 'loglevel=3 ro ro'
