@@ -37,7 +37,8 @@
 - An integer fits in 64 signed bits, and has no leading zero, plus sign or suffix such as `M`.
 - A line is refused if it has an unclosed quote, an ASCII control character other than a tab, or,
   outside quotes, a character with the byte A0 (such as "à"), which the kernel takes for a blank.
-- The command line has to be UTF-8. The entry's other lines needn't be.
+- The command line has to be UTF-8. The entry's other lines needn't be. In an edit, bytes that
+  aren't UTF-8 become U+FFFD, and a line that has that character is refused.
 - A schema is refused if it declares a name twice, or has an alias that leads to no parameter.
 - The review shows a character that could move the cursor or reorder the text as U+FFFD. The entry
   gets the character itself.

@@ -10,6 +10,7 @@ pub type Problem =
   | old_name(name: Text, replacement: Text)
   | bad_value(Parameter, Rule)
   | init_arguments
+  | lost_bytes
 
 pub type Approved { pub readonly text: Text }
   // It can't end the entry's line early, and so add a line of its own.
@@ -29,7 +30,7 @@ spec fn conforms(schema: Schema, line: CommandLine) -> Bool {
 }
 
 pub spec fn is_allowed(schema: Schema, text: Str) -> Bool {
-  command_line.parse(text) returns line and conforms(schema, line)
+  command_line.parse(text) returns line and conforms(schema, line) and not text.contains("\u{fffd}")
 }
 
 pub fn judge(schema: Schema, text: Str) -> Verdict {
@@ -42,6 +43,7 @@ pub fn judge(schema: Schema, text: Str) -> Verdict {
     problems.push(:init_arguments)
   }
 
+  if text.contains("\u{fffd}") { problems.push(:lost_bytes) }
   if problems.is_empty() { :approved(Approved { text }) } else { :refused(problems) }
 }
 
@@ -63,6 +65,7 @@ pub fn Problem.message(self) -> Text {
     :bad_value(parameter, rule) =>
       "{parameter.spelling} isn't allowed: {parameter.name()} takes {rule.description()}"
     :init_arguments => "the schema doesn't allow arguments for init, after --"
+    :lost_bytes => "the line has U+FFFD, which replaces text that wasn't saved as UTF-8"
   }
 }
 

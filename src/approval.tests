@@ -37,3 +37,8 @@ test "what follows -- is refused unless the schema lets it through" {
   expect messages(text, "{site}\n-- unchecked").is_empty()
   expect messages("quite -- single", "{site}\n-- unchecked").size == 1
 }
+
+test "a stand-in for lost bytes is refused, wherever it is" {
+  expect messages(each("console=caf\u{fffd}", "quiet -- \u{fffd}"), "{site}\n-- unchecked")
+    == ["the line has U+FFFD, which replaces text that wasn't saved as UTF-8"]
+}
