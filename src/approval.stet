@@ -35,6 +35,7 @@ pub spec fn is_allowed(schema: Schema, text: Str) -> Bool {
 
 pub fn judge(schema: Schema, text: Str) -> Verdict {
   claim (result is :approved(_)) == is_allowed(schema, text)
+  claim if result is :refused(problems) { not problems.is_empty() }
   claim if result is :approved(approved) { approved.text == text }
 
   line = command_line.parse(text) catch e { return :refused([:syntax(e)]) }

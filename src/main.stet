@@ -73,6 +73,11 @@ fn load_entry(path: Path) -> Entry {
 
 fn check(schema_path: Path, entry_path: Path) -> u8 {
   claim never uses files except [files.read]
+  claim if succeeds {
+    last load_schema(schema_path) returned site_schema
+      and last load_entry(entry_path) returned found
+      and (result == 0) == approval.is_allowed(site_schema, found.line)
+  }
 
   problems = approval.judge(load_schema(schema_path), load_entry(entry_path).line).problems()
   for problem in problems { review.say("{entry_path}: {problem.message()}") }

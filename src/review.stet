@@ -30,6 +30,9 @@ pub fn decide(schema: Schema, current: Str) -> Decision {
 
   claim if succeeds and result is :confirmed(line) { approval.is_allowed(schema, line.text) }
 
+  // A line with a problem is never called good.
+  claim if succeeds and result is :needs_no_change { approval.is_allowed(schema, current) }
+
   // No edit is lost. The editor is given the line that was last shown.
   claim before editor.edit_line(line, _) {
     last present(proposed: shown) returned :revise and shown == line
