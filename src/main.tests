@@ -86,6 +86,23 @@ test "a confirmed line replaces the entry" with scenarios {
   })
 }
 
+// `stet test --thorough` also damages these files, and looks for a panic.
+const example_entry: [u8] = embed "../example/linux.entry"
+const example_schema: [u8] = embed "../example/site.schema"
+
+test "the example is rewritten as README.md shows" with scenarios {
+  scenarios.run(main, autostart: false, () => {
+    write_file("boot/linux", example_entry)
+    write_file("schema", example_schema)
+    expect run_command(check_command).exit_code == 1
+    expect run_command(rewrite_command, input: "y\n").stdout.lines()[1]
+      == `Proposed: root=/dev/sda2 ro ramdisk_size=65536 acpi_osi="Windows 2020" loglevel=4`
+    expect read_file("boot/linux")
+      == example_entry.utf8_lossy().replace("ramdisk=", "ramdisk_size=")
+    expect run_command(check_command) == CommandResult {}
+  })
+}
+
 test "the review has every note and problem, and check has every problem" with scenarios {
   line = "read_only ro verbosity=3 loglevel=4 disk shell=maybe"
   problems = [
