@@ -15,8 +15,20 @@
   administrator has to settle it by editing the line.
 - **Should what follows `--` be checked?** It belongs to init, so we neither check nor rename it, and
   refuse it unless the schema says `-- unchecked`. Rules 2 and 3 are about what comes before it.
+  So `ramdisk_size=1 -- ramdisk=2` can be written, with an alias on its replacement's line.
 - **Should a line that's too long for the kernel be refused?** The limit depends on the
-  architecture, so the review only warns, above 2,047 bytes.
+  architecture, so the review only warns, above 2,047 bytes, and `check` says nothing. A longer name
+  can take a line over the limit, and the kernel then loses its end. The schema could give the limit.
+- **Should a backup say which entry it's of?** It has only the entry's file name, so a/linux and
+  b/linux share a folder's numbering, and the newest backup may be of the other one. The name could
+  have the whole path in it.
+- **Should an entry that has other hard links be refused?** We replace it, and the other names keep
+  the old contents. Writing in place would update them all, but would break rule 5.
+- **Should a character that only looks like a blank be refused?** With an em space in it,
+  `root=/dev/sda2 ro` is one parameter, which `root text` allows, though the review seems to show
+  two. We could refuse all but ASCII outside quotes.
+- **Does another program write the entries while this runs?** We look for a change just before the
+  final rename, but one in that instant is lost. Closing the gap needs a lock that both take.
 
 ## Rules that must always hold
 1. A command line that is read and printed again has my parameters, in my order, with my quoting.
@@ -44,12 +56,13 @@
   gets the character itself.
 - The end of the input counts as no. An answer that wasn't offered, or a blank one, is asked again
   at a terminal, and counts as no from a pipe or a file.
+- An edit's lines are trimmed and joined with single spaces, even inside quotes.
 - If the editor fails, the proposed line stays as it was, and anything it saved is kept in a file
   that the review names.
 - An entry that needs no change is synced, but isn't written or backed up.
 - The folders above the entry and its backup are synced too, apart from any that you can't read.
 - The backup folder is made if it's missing. A backup has mode 0600, and is never overwritten or
-  deleted. Entries with the same file name share a folder's numbering.
+  deleted.
 - A replaced entry keeps its mode. If it's a symbolic link, the file that it leads to is replaced.
 - A crash may leave a hidden file ending in `.saving~` beside the entry or the backup, until the
   next save of that file.
