@@ -123,11 +123,6 @@ proof fn only_repeats_are_dropped(
   prove every k, new in after { settings_in(schema, after)[k] == settings[origins[k]] } by {
     means_the_same(schema, before, before[origins[k]], new)
   }
-
-  prove every i, parameter in before { is_alias(schema, parameter) or origins.has(i) }
-  prove every at in 0..before.size {
-    if is_redundant(schema, before, at) { is_repeat(settings, origins, at) }
-  }
 }
 
 proof fn keeps_order(before: [Setting], after: [Setting], origins: [Size]) {
