@@ -226,6 +226,38 @@ test "there's a warning once the line is too long for common kernels" with scena
   })
 }
 
+const disk_schema = """
+  root text
+  ro flag
+  quiet flag
+  tag text
+  loglevel int 0..7
+  ramdisk_size int
+  ramdisk alias ramdisk_size
+  read_only alias ro
+  -- unchecked
+  """
+
+test "a character that only looks like a blank is refused" with scenarios {
+  (blank, code) = each(
+    ("\u{2003}", "U+2003"),
+    ("\u{3000}", "U+3000"),
+    ("\u{202f}", "U+202F"),
+    ("\u{200b}", "U+200B"),
+  )
+
+  line = "root=/dev/sda2{blank}ro {each("quiet", "-- single")}"
+  problem = "{code} is outside quotes, where only ASCII is allowed"
+  with_entry(line, () => {
+    write_file("schema", disk_schema)
+    expect run_command(check_command)
+      == CommandResult { exit_code: 1, stdout: "boot/linux: {problem}\n" }
+    outcome = run_command(rewrite_command, input: "y\n")
+    expect outcome.exit_code == 1 and outcome.stdout.lines()[2] == "  problem: {problem}"
+    expect is_untouched(line)
+  })
+}
+
 test "without an editor the review goes on" with scenarios {
   with_entry("verbosity=3", () => {
     outcome = run_command(rewrite_command, input: "e\ny\n")
