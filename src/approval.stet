@@ -1,6 +1,6 @@
 // Checks a command line against the schema. Only this module can make an `Approved` line, and only
 // such a line can be written to an entry.
-import ./command_line { CommandLine, Parameter }
+import ./command_line { CommandLine, Parameter, is_ascii_outside_quotes }
 import ./schema { Schema }
 import ./values { Rule }
 
@@ -17,6 +17,8 @@ pub type Approved { pub readonly text: Text }
   claim every byte in @text.bytes { byte >= ' ' or byte == '\t' }
   // Nothing in it stands in for bytes that were lost on the way, as in a draft that wasn't UTF-8.
   claim not @text.contains("\u{fffd}")
+  // Nothing outside its quotes can pass for a blank or a quote without being one, or be invisible.
+  claim is_ascii_outside_quotes(@text.bytes)
 
 pub type Verdict = approved(Approved) | refused(List<Problem>)
 
@@ -30,7 +32,10 @@ spec fn conforms(schema: Schema, line: CommandLine) -> Bool {
 }
 
 pub spec fn is_allowed(schema: Schema, text: Str) -> Bool {
-  command_line.parse(text) returns line and conforms(schema, line) and not text.contains("\u{fffd}")
+  command_line.parse(text) returns line
+    and conforms(schema, line)
+    and not text.contains("\u{fffd}")
+    and is_ascii_outside_quotes(text.bytes)
 }
 
 pub fn judge(schema: Schema, text: Str) -> Verdict {

@@ -41,6 +41,10 @@ pub spec fn is_well_formed(bytes: [u8]) -> Bool {
   }
 }
 
+pub spec fn is_ascii_outside_quotes(bytes: [u8]) -> Bool {
+  every at, byte in bytes { byte <= 0x7f or has_open_quote(bytes[..at]) }
+}
+
 // Whether this is exactly one parameter, so that any blanks are inside its quotes.
 pub spec fn is_one_word(bytes: [u8]) -> Bool {
   bytes.size > 0 and is_well_formed(bytes) and every at, byte in bytes {
