@@ -24,9 +24,6 @@
   have the whole path in it.
 - **Should an entry that has other hard links be refused?** We replace it, and the other names keep
   the old contents. Writing in place would update them all, but would break rule 5.
-- **Should a character that only looks like a blank be refused?** With an em space in it,
-  `root=/dev/sda2 ro` is one parameter, which `root text` allows, though the review seems to show
-  two. We could refuse all but ASCII outside quotes.
 - **Does another program write the entries while this runs?** We look for a change just before the
   final rename, but one in that instant is lost. Closing the gap needs a lock that both take.
 
@@ -40,6 +37,7 @@
 5. After a crash my entry is the old one or the new one, and never a part of either.
 6. Nothing is written but the line that I saw and confirmed. The rest of my entry stays as it was,
    and so does a change that somebody made while I was reviewing.
+7. No line is written, or called good, that has anything but ASCII outside quotes.
 
 ## Other rules
 - As in the kernel, `-` and `_` are the same in a name, and capitals matter.

@@ -11,6 +11,7 @@ pub type Problem =
   | bad_value(Parameter, Rule)
   | init_arguments
   | lost_bytes
+  | not_ascii(Char)
 
 pub type Approved { pub readonly text: Text }
   // It can't end the entry's line early, and so add a line of its own.
@@ -50,6 +51,7 @@ pub fn judge(schema: Schema, text: Str) -> Verdict {
   }
 
   if text.contains("\u{fffd}") { problems.push(:lost_bytes) }
+  if first_unquoted_non_ascii(text) is some(c) { problems.push(:not_ascii(c)) }
   if problems.is_empty() { :approved(Approved { text }) } else { :refused(problems) }
 }
 
@@ -63,6 +65,26 @@ fn problem_with(schema: Schema, parameter: Parameter) -> Problem? {
   }
 }
 
+// This passes over U+FFFD, which is a problem of its own.
+fn first_unquoted_non_ascii(text: Str) -> Char? {
+  claim if not text.contains("\u{fffd}") { (result is none) == is_ascii_outside_quotes(text.bytes) }
+
+  var is_quoted = false
+  for at, byte in text.bytes {
+    invariant is_quoted == command_line.has_open_quote(text.bytes[..at])
+    invariant text.contains("\u{fffd}") or is_ascii_outside_quotes(text.bytes[..at])
+    invariant text.contains("\u{fffd}") or is_quoted or text.is_boundary(at)
+
+    if byte == '"' { is_quoted = not is_quoted }
+    if is_quoted or byte <= 0x7f { continue }
+    prove is_utf8(text.bytes)
+    prove if text.is_boundary(at) { utf8_whole(text.bytes, at) }
+    if text.bytes.decode_char(at) is some((c, _)) and c != '\u{fffd}' { return c }
+  }
+
+  none
+}
+
 pub fn Problem.message(self) -> Text {
   match self {
     :syntax(error) => error.message
@@ -72,6 +94,8 @@ pub fn Problem.message(self) -> Text {
       "{parameter.spelling} isn't allowed: {parameter.name()} takes {rule.description()}"
     :init_arguments => "the schema doesn't allow arguments for init, after --"
     :lost_bytes => "the line has U+FFFD, which replaces text that wasn't saved as UTF-8"
+    :not_ascii(c) =>
+      "U+{Int(c).hex(4).upper_ascii()} is outside quotes, where only ASCII is allowed"
   }
 }
 

@@ -35,7 +35,8 @@ test "check lists a bad line's problems" with scenarios {
     expect run_command(check_command) == CommandResult {
       exit_code: 1,
       stdout: "boot/linux: verbosity is an old name for loglevel\n"
-        + "boot/linux: \"r\u{fffd}w\" isn't in the schema\n",
+        + "boot/linux: \"r\u{fffd}w\" isn't in the schema\n"
+        + "boot/linux: U+202E is outside quotes, where only ASCII is allowed\n",
     }
   })
 }
@@ -145,10 +146,10 @@ test "the review shows all of a line, however long it is" with scenarios {
 }
 
 test "a character that could disguise the line is shown as a mark" with scenarios {
-  with_entry("root=é\u{202e}\u{9b}\tverbosity=3", () => {
+  with_entry("root=\"é\u{202e}\u{9b}\"\tverbosity=3", () => {
     shown = run_command(rewrite_command, input: "y\n").stdout.lines()
-    expect shown[1] == "Proposed: root=é\u{fffd}\u{fffd}\tloglevel=3"
-    expect read_file("boot/linux") == entry_with("root=é\u{202e}\u{9b}\tloglevel=3")
+    expect shown[1] == "Proposed: root=\"é\u{fffd}\u{fffd}\"\tloglevel=3"
+    expect read_file("boot/linux") == entry_with("root=\"é\u{202e}\u{9b}\"\tloglevel=3")
   })
 }
 
