@@ -4,9 +4,15 @@ import ./values { Kind, Rule }
 
 pub type Declaration = current(Rule) | alias(replacement: Text)
 
+type MaxBytes = Int where it >= 1
+
+// This is all that an x86 or arm64 kernel reads of its command line.
+const default_max_bytes = 2047
+
 pub type Schema {
   declarations: Map<Text, Declaration>,  // by `key_of` their names
   pub readonly allows_init_arguments: Bool,
+  pub readonly max_bytes: MaxBytes,  // in a command line
 }
   // An alias leads straight to a parameter's current name.
   claim every _, declaration in @declarations {
@@ -17,7 +23,11 @@ pub type Schema {
   claim every key, _ in @declarations { not key.bytes.has('"') }
 
 // The lines that have been read so far. Here an alias may lead to another alias, or to nothing.
-type Draft { declarations: Map<Text, Declaration> = Map(), allows_init_arguments: Bool = false }
+type Draft {
+  declarations: Map<Text, Declaration> = Map(),
+  allows_init_arguments: Bool = false,
+  max_bytes: MaxBytes? = none,
+}
   claim every _, declaration in @declarations {
     if declaration is :alias(name) { is_name(name.bytes) }
   }
@@ -79,7 +89,11 @@ pub fn parse(text: Str) -> Schema {
     draft.shorten_chain(name, newest)
   }
 
-  Schema { declarations: draft.declarations, allows_init_arguments: draft.allows_init_arguments }
+  Schema {
+    declarations: draft.declarations,
+    allows_init_arguments: draft.allows_init_arguments,
+    max_bytes: draft.max_bytes else default_max_bytes,
+  }
 }
 
 // Returns the name that the line declares, if any.
@@ -96,6 +110,14 @@ fn Draft.add_line(edit self, line: Str) -> Text? {
   if name == "--" {
     if words[1..] != ["unchecked"] { fail Mistake { message: "expected `-- unchecked`" } }
     @allows_init_arguments = true
+    return none
+  }
+
+  if name.strip_prefix("max_bytes=") is some(number) {
+    if @max_bytes is not none { fail Mistake { message: "max_bytes is given twice" } }
+    if words.size > 1 { fail Mistake { message: "only a comment may follow {name}" } }
+    @max_bytes = parse_max_bytes(number)
+      else fail Mistake { message: "expected a limit of at least 1, such as max_bytes=4095" }
     return none
   }
 
@@ -162,6 +184,8 @@ fn parse_range(range: Str) -> Kind? {
   high = try values.read_number(try last)
   if low <= high { :int(low, high) } else { none }
 }
+
+fn parse_max_bytes(number: Str) -> MaxBytes? { MaxBytes.of(try values.read_number(number)) }
 
 fn Draft.newest_name(self, alias: Str) -> Text {
   claim if succeeds { @find(result) is some(:current(_)) }

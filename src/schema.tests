@@ -36,6 +36,28 @@ test "init's arguments are allowed only if the schema says so" {
   expect parse("-- unchecked").allows_init_arguments and not parse("").allows_init_arguments
 }
 
+test "the limit on a line is 2047 bytes, unless the schema gives another" {
+  expect parse(each("", "# max_bytes=9", "a enum max_bytes=9")).max_bytes == 2047
+  expect parse(each("max_bytes=4095", "a flag\n\tmax_bytes=0xfff  # s390\r\nb flag")).max_bytes
+    == 4095
+  expect parse("max_bytes=1").max_bytes == 1
+  expect parse("max_bytes=9223372036854775807").max_bytes == Int.max_value()
+}
+
+test "max_bytes can still be a parameter's name" {
+  schema = parse(each("max_bytes=0x11\nmax_bytes flag", "max_bytes flag\nmax_bytes=17"))
+  expect schema.max_bytes == 17 and schema.find("max_bytes") == some(:current(Rule { kind: :flag }))
+  expect parse("max_bytes int").max_bytes == 2047
+}
+
+test "a second limit is refused, even if it's the same" {
+  limit = each(1023, 2047)
+  expect parse("max_bytes={limit}\nro flag\nmax_bytes=1023") fails SchemaError {
+    line_number: 3,
+    ..,
+  }
+}
+
 table Choice | written: Str | meant: Str {
   plain      | "on"         | "on"
   capitals   | "On-2"       | "On-2"
@@ -112,6 +134,22 @@ test "a mistake is reported with its line" {
     "\"\" flag",
     "-- flag",
     "-- not unchecked",
+    "max_bytes=",
+    "max_bytes=0",
+    "max_bytes=0x0",
+    "max_bytes=-1",
+    "max_bytes=+9",
+    "max_bytes=010",
+    "max_bytes=4K",
+    "max_bytes=\"9\"",
+    "max_bytes=9223372036854775808",
+    "max_bytes=0x8000000000000000",
+    "max_bytes=9 flag",
+    "max_bytes=9 \"\"",
+    "max_bytes=9#x",
+    "max_bytes= 9",
+    "max_bytes = 9",
+    "max-bytes=9",
     "o_k bool",
     "o_k alias o-k",
   )
