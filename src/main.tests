@@ -259,6 +259,31 @@ test "a character that only looks like a blank is refused" with scenarios {
   })
 }
 
+test "a rename can't take a line past the limit, which the schema can raise" with scenarios {
+  padding = "tag=".pad_end(2020, 'x')
+  line = "{padding} ramdisk=1 root=/dev/sda21"
+  renamed = "{padding} ramdisk_size=1 root=/dev/sda21"
+  review = "Current:  {line}\nProposed: {renamed}\n  note: ramdisk is renamed to ramdisk_size\n"
+  with_entry(line, () => {
+    write_file("schema", disk_schema)
+    expect run_command(rewrite_command, input: "y\n") == CommandResult {
+      exit_code: 1,
+      stdout: review
+        + "  problem: the line has 2051 bytes, and the limit is 2047\n"
+        + "This line can't be written. [e]dit, [n]o: that answer wasn't offered, so it counts as no\n",
+      stderr: "bootparams: boot/linux wasn't replaced\n",
+    }
+
+    expect is_untouched(line)
+
+    write_file("schema", "{disk_schema}\nmax_bytes=4095  # s390\n")
+    outcome = run_command(rewrite_command, input: "y\n")
+    expect outcome.exit_code == 0
+    expect outcome.stdout == review + "Replace the entry? [y]es, [e]dit, [n]o: "
+    expect read_file("boot/linux") == entry_with(renamed)
+  })
+}
+
 test "without an editor the review goes on" with scenarios {
   with_entry("verbosity=3", () => {
     outcome = run_command(rewrite_command, input: "e\ny\n")
