@@ -37,6 +37,7 @@ pub spec fn is_allowed(schema: Schema, text: Str) -> Bool {
     and conforms(schema, line)
     and not text.contains("\u{fffd}")
     and is_ascii_outside_quotes(text.bytes)
+    and text.size <= schema.max_bytes
 }
 
 pub fn judge(schema: Schema, text: Str) -> Verdict {

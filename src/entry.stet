@@ -38,6 +38,12 @@ pub fn parse(contents: [u8]) -> Entry {
     ends_with_key(result.before) and not result.line.bytes.has('\n') and ends_a_line(result.after)
   }
 
+  // The blanks before it and the CR of a CR LF aren't in it, so they don't count toward its limit.
+  claim if succeeds {
+    result.line.bytes.first() is not some(' ' | '\t')
+      and not (result.line.ends_with("\r") and result.after.starts_with("\n"))
+  }
+
   var found: (Size, Size)? = none, at: Size = 0
   while at < contents.size {
     invariant at == 0 or at > contents.size or contents[at - 1] == '\n'
@@ -46,6 +52,8 @@ pub fn parse(contents: [u8]) -> Entry {
         and ends_with_key(contents[..start])
         and not contents[start..end].has('\n')
         and ends_a_line(contents[end..])
+        and (start == end or contents[start] is not ' ' | '\t')
+        and (start == end or contents[end - 1] != '\r' or contents.get(end) != '\n')
     }
 
     line = contents[at..].cut('\n').0

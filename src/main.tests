@@ -284,6 +284,44 @@ test "a rename can't take a line past the limit, which the schema can raise" wit
   })
 }
 
+// A word that the schema allows once it's renamed, and how many bytes it then has.
+table Word | written: Str  | bytes: Int {
+  plain    | "ro"          | 2
+  grows    | "ramdisk=1"   | 14
+  shrinks  | "read_only"   | 2
+  quoted   | "tag=\"é b\"" | 10
+}
+
+type Words = List<Word> where it.size <= 5
+type Spare = Int where -6 <= it <= 6
+
+test "just the lines that fit are written or called good" (
+  words: Words,
+  spare: Spare,
+  has_init_arguments: Bool,
+  has_crlf: Bool,
+) with scenarios {
+  // An alias right beside its replacement would be dropped, so `quiet` keeps them apart.
+  tail = if has_init_arguments { "-- single\t " } else { "" }
+  line = "root=/a {words.map(word => "{word.written} quiet ").join("")}{tail}"
+  proposed_bytes = 8 + words.sum(word => word.bytes + 7) + tail.size
+  limit = proposed_bytes + spare
+  has_alias = words.any(word => word is :grows | :shrinks)
+  contents = "cmdline: \t{line}{if has_crlf { "\r\n" } else { "\n" }}"
+  with_entry("", () => {
+    write_file("schema", "{disk_schema}\nmax_bytes={limit}")
+    write_file("boot/linux", contents)
+    checked = run_command(check_command)
+    expect (checked.exit_code == 0) == (line.size <= limit and not has_alias)
+    expect checked.stdout.ends_with(": the line has {line.size} bytes, and the limit is {limit}\n")
+      == (line.size > limit)
+
+    expect run_command(rewrite_command, input: "y\n").exit_code == if spare >= 0 { 0 } else { 1 }
+    renamed = contents.replace("ramdisk=", "ramdisk_size=").replace("read_only", "ro")
+    expect read_file("boot/linux") == if spare >= 0 { renamed } else { contents }
+  })
+}
+
 test "without an editor the review goes on" with scenarios {
   with_entry("verbosity=3", () => {
     outcome = run_command(rewrite_command, input: "e\ny\n")
