@@ -16,9 +16,6 @@
 - **Should what follows `--` be checked?** It belongs to init, so we neither check nor rename it, and
   refuse it unless the schema says `-- unchecked`. Rules 2 and 3 are about what comes before it.
   So `ramdisk_size=1 -- ramdisk=2` can be written, with an alias on its replacement's line.
-- **Should a line that's too long for the kernel be refused?** The limit depends on the
-  architecture, so the review only warns, above 2,047 bytes, and `check` says nothing. A longer name
-  can take a line over the limit, and the kernel then loses its end. The schema could give the limit.
 - **Should a backup say which entry it's of?** It has only the entry's file name, so a/linux and
   b/linux share a folder's numbering, and the newest backup may be of the other one. The name could
   have the whole path in it.
@@ -37,7 +34,9 @@
 5. After a crash my entry is the old one or the new one, and never a part of either.
 6. Nothing is written but the line that I saw and confirmed. The rest of my entry stays as it was,
    and so does a change that somebody made while I was reviewing.
-7. No line is written, or called good, that has anything but ASCII outside quotes.
+7. No line is written, or called good, that's longer than my limit or has anything but ASCII outside
+   quotes.
+8. Those two limits turn away no line that meets them both, and change none of its bytes.
 
 ## Other rules
 - As in the kernel, `-` and `_` are the same in a name, and capitals matter.
@@ -47,9 +46,16 @@
 - An integer fits in 64 signed bits, and has no leading zero, plus sign or suffix such as `M`.
 - A line is refused if it has an unclosed quote, an ASCII control character other than a tab, or,
   outside quotes, a character with the byte A0 (such as "à"), which the kernel takes for a blank.
+- Problems are listed in this order: the parameters', a `--` that isn't allowed, U+FFFD, the first
+  other character outside quotes that isn't ASCII, and the length. A line that can't be parsed has
+  only that problem.
+- A CR that's the entry's last byte ends the line as CR LF does, and doesn't count toward its limit.
 - The command line has to be UTF-8. The entry's other lines needn't be. In an edit, bytes that
   aren't UTF-8 become U+FFFD, and a line that has that character is refused.
 - A schema is refused if it declares a name twice, or has an alias that leads to no parameter.
+- A schema is refused if it has a second `max_bytes=` line, or anything but a comment after the
+  number. That word isn't a parameter's name, so it can't be spelled with a dash, and
+  `max_bytes int` declares an ordinary parameter.
 - The review shows a character that could move the cursor or reorder the text as U+FFFD. The entry
   gets the character itself.
 - The end of the input counts as no. An answer that wasn't offered, or a blank one, is asked again

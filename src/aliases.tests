@@ -7,6 +7,7 @@ const site = """
   old_name alias new_name
   oldest alias old_name
   -- unchecked
+  max_bytes=1000000  # so that a generated line isn't refused for its length
   """
 
 fn rewritten(text: Str) -> Text { rewrite(schema.parse(site), text).text }

@@ -12,6 +12,7 @@ pub type Problem =
   | init_arguments
   | lost_bytes
   | not_ascii(Char)
+  | too_long(bytes: Size, limit: Int)
 
 pub type Approved { pub readonly text: Text }
   // It can't end the entry's line early, and so add a line of its own.
@@ -53,6 +54,7 @@ pub fn judge(schema: Schema, text: Str) -> Verdict {
 
   if text.contains("\u{fffd}") { problems.push(:lost_bytes) }
   if first_unquoted_non_ascii(text) is some(c) { problems.push(:not_ascii(c)) }
+  if text.size > schema.max_bytes { problems.push(:too_long(text.size, schema.max_bytes)) }
   if problems.is_empty() { :approved(Approved { text }) } else { :refused(problems) }
 }
 
@@ -97,6 +99,7 @@ pub fn Problem.message(self) -> Text {
     :lost_bytes => "the line has U+FFFD, which replaces text that wasn't saved as UTF-8"
     :not_ascii(c) =>
       "U+{Int(c).hex(4).upper_ascii()} is outside quotes, where only ASCII is allowed"
+    :too_long(bytes, limit) => "the line has {bytes} bytes, and the limit is {limit}"
   }
 }
 

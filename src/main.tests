@@ -63,6 +63,8 @@ test "input that can't be used exits with 2" with scenarios {
     expect run_command(check_command) == bad_input("boot/linux: it has no cmdline: line")
     write_file("schema", "ro flag\nro text\n")
     expect run_command(check_command) == bad_input("schema:2: ro is declared twice")
+    write_file("schema", "max_bytes=1023\nro flag\nmax_bytes=1023\n")
+    expect run_command(check_command) == bad_input("schema:3: max_bytes is given twice")
   })
 }
 
@@ -138,6 +140,7 @@ test "the review has every note and problem, and check has every problem" with s
 test "the review shows all of a line, however long it is" with scenarios {
   padding = "root=".pad_end(each(400, 5000), 'x')
   with_entry("{padding} verbosity=3", () => {
+    write_file("schema", "{site_schema}\nmax_bytes=8191")
     shown = run_command(rewrite_command, input: "y\n").stdout.lines()
     expect shown[0] == "Current:  {padding} verbosity=3"
     expect shown[1] == "Proposed: {padding} loglevel=3"
@@ -220,10 +223,12 @@ test "a failed backup exits with 3" with scenarios {
   })
 }
 
-test "there's a warning once the line is too long for common kernels" with scenarios {
-  size = each(2047, 2048)
+test "a line that's too long for common kernels doesn't pass as needing no change" with scenarios {
+  (size, exit_code) = each((2047, 0), (2048, 1))
   with_entry("root=".pad_end(size, 'x'), () => {
-    expect run_command(rewrite_command).stdout.contains("warning") == (size == 2048)
+    outcome = run_command(rewrite_command)
+    expect outcome.exit_code == exit_code and not outcome.stdout.contains("warning")
+    expect outcome.stdout.contains("  problem: the line has 2048 bytes") == (size == 2048)
   })
 }
 
@@ -281,6 +286,58 @@ test "a rename can't take a line past the limit, which the schema can raise" wit
     expect outcome.exit_code == 0
     expect outcome.stdout == review + "Replace the entry? [y]es, [e]dit, [n]o: "
     expect read_file("boot/linux") == entry_with(renamed)
+  })
+}
+
+test "a line of exactly the limit is good, with its quotes and its last blank" with scenarios {
+  start = "root=\"LABEL=café\" site=\"Zürich\" \"tag=a\u{2003}b\" -- \"é\" "
+  line = "{start}{"x".repeat(2046 - start.size)} "
+  with_entry("", () => {
+    write_file("schema", "{disk_schema}\nsite enum Zürich Bern\n")
+    write_file("boot/linux", "title: Linux\ncmdline: \t {line}\r\n")
+    expect run_command(check_command) == CommandResult {}
+    write_file("boot/linux", "title: Linux\ncmdline: \t {line} \r\n")
+    expect run_command(check_command).stdout
+      == "boot/linux: the line has 2048 bytes, and the limit is 2047\n"
+  })
+}
+
+test "a shorter name can mend an entry that's too long" with scenarios {
+  with_entry("root=/dev/sda2 read_only", () => {
+    write_file("schema", "{disk_schema}\nmax_bytes=0x11\nmax_bytes int\n")
+    expect run_command(rewrite_command, input: "y\n").exit_code == 0
+    expect read_file("boot/linux") == entry_with("root=/dev/sda2 ro")
+  })
+}
+
+test "the review lists both limits after the other problems, and still renames" with scenarios {
+  with_entry("ramdisk=1 loglevel=9 tag=\"é\" -- a\u{3000}b ü", () => {
+    write_file("schema", "max_bytes=45\n{disk_schema}")
+    outcome = run_command(rewrite_command, input: "n\n")
+    expect outcome.exit_code == 1
+    expect outcome.stdout.lines()[1..] == [
+      "Proposed: ramdisk_size=1 loglevel=9 tag=\"é\" -- a\u{3000}b ü",
+      "  note: ramdisk is renamed to ramdisk_size",
+      "  problem: loglevel=9 isn't allowed: loglevel takes an integer from 0 to 7, with no leading zero",
+      "  problem: U+3000 is outside quotes, where only ASCII is allowed",
+      "  problem: the line has 46 bytes, and the limit is 45",
+      "This line can't be written. [e]dit, [n]o: ",
+    ]
+  })
+}
+
+test "check lists both limits after U+FFFD, and neither after a syntax error" with scenarios {
+  line = "tag=\u{fffd} root=LABEL=café "
+  with_entry(line, () => {
+    write_file("schema", "{disk_schema}\nmax_bytes=24\n")
+    expect run_command(check_command).stdout.lines() == [
+      "boot/linux: the line has U+FFFD, which replaces text that wasn't saved as UTF-8",
+      "boot/linux: U+00E9 is outside quotes, where only ASCII is allowed",
+      "boot/linux: the line has 25 bytes, and the limit is 24",
+    ]
+
+    write_file("boot/linux", entry_with("{line}\""))
+    expect run_command(check_command).stdout == "boot/linux: a quote is never closed\n"
   })
 }
 

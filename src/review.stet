@@ -19,9 +19,6 @@ fn Answer.letter(self) -> Str { @word[..1] }
 
 fn Answer.label(self) -> Text { "[{@letter()}]{@word[1..]}" }
 
-// Each architecture has its own limit, so a longer line only gets a warning.
-const usual_max_line_bytes = 2047
-
 pub fn decide(schema: Schema, current: Str) -> Decision {
   // The line is the one that was last shown, and the answer to that was yes.
   claim if succeeds and result is :confirmed(line) {
@@ -92,11 +89,6 @@ fn present(current: Str, proposed: Str, changes: [aliases.Change], verdict: Verd
   say("Proposed: {proposed}")
   for change in changes { say("  note: {change.message()}") }
   for problem in verdict.problems() { say("  problem: {problem.message()}") }
-  if proposed.size > usual_max_line_bytes {
-    say(
-      "  warning: the line has {proposed.size} bytes, and x86 and arm64 kernels read only the first {usual_max_line_bytes}"
-    )
-  }
 
   if verdict is :refused(_) {
     ask("This line can't be written.", [:revise, :no])

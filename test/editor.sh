@@ -45,6 +45,19 @@ expect_line 'root=a'
 review 'root=a' "sed -i -e '1s/caf.*/cafe/;t' -e '1s/a/caf\\xe9/'" 'e\ne\ny\n' 0
 expect_line 'root=cafe'
 
+# An edit can add the quotes that a line needs, or take them away and be refused.
+review 'root=café' "sed -i '1s/café/\"&\"/'" 'e\ny\n' 0
+expect_line 'root="café"'
+review 'root="café"' "sed -i '1s/\"//g'" 'e\ny\n' 1
+expect_line 'root="café"'
+
+# It can bring a line down to the limit, and can't take it past.
+longest="root=$(printf '%02042d' 0)"
+review "$longest ro" "sed -i '1s/ ro//'" 'e\ny\n' 0
+expect_line "$longest"
+review "$longest" "sed -i '1s/$/0/'" 'e\ny\n' 1
+expect_line "$longest"
+
 # A second edit starts from the first.
 review 'verbosity=3' 'sed -i "1s/$/ ro/"' 'e\ne\ny\n' 0
 expect_line 'loglevel=3 ro ro'

@@ -4,6 +4,7 @@
 set -eu
 
 count=100000
+limit=max_bytes=10000000
 
 # review LINE PROPOSED: checks what's proposed for the line, without waiting for minutes.
 review() {
@@ -19,12 +20,12 @@ review() {
 # Prints its argument for each number up to the count, with that number in place of any &.
 words() { seq $count | sed "s/.*/$1/" | paste -sd ' '; }
 
-printf 'new text\nold alias new\n' > schema
+printf 'new text\nold alias new\n%s\n' $limit > schema
 review "$(words old=1)" "$(words new=1)"
 review "$(words 'old=1 new=1')" "$(words new=1)"
 review "$(words 'old=& new=&')" "$(words 'old=& new=&')"
 
-seq $count | sed 's/.*/new& text\nold& alias new&/' > schema
+{ seq $count | sed 's/.*/new& text\nold& alias new&/'; echo $limit; } > schema
 review "$(words 'old&=1')" "$(words 'new&=1')"
 
 # One name has been renamed again and again. The schema lists its names in either order.

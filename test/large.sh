@@ -12,8 +12,15 @@ entry_with_names() {
 }
 
 entry_with_names old > entry
+
+# It's refused until the schema raises the limit.
+code=0
+echo y | "$PROGRAM" rewrite entry --schema schema --backups backups > out 2> err || code=$?
+test "$code" = 1
+grep -qx '  problem: the line has 42785 bytes, and the limit is 2047' out
+echo max_bytes=42785 >> schema
+
 echo y | "$PROGRAM" rewrite entry --schema schema --backups backups > out
-grep -q warning out
 sed -n 's/^Proposed:/cmdline:/p' out > shown
 grep '^cmdline:' entry | cmp - shown
 entry_with_names new | cmp - entry
