@@ -1,28 +1,7 @@
 # Notes
 
 ## Open questions
-- **When should an alias that repeats its replacement be dropped?** We drop it only if the two are
-  side by side, and otherwise rename it. A schema doesn't say which parameters affect each other,
-  and dropping would break rule 3 in `ro rw read_only`, or in
-  `hugepagesz=1G nr_hugepages=4 hugepagesz=2M hugepages=4`. The cost is a repeat that's often
-  needless. If any of your parameters counts its repeats, we should never drop one.
-- **What is the site's entry format?** SPEC.md doesn't give it. We take an entry to be a text file
-  with exactly one `cmdline:` line, and treat the rest as bytes to keep. Only src/entry.stet knows
-  this.
-- **Should a parameter that the schema doesn't name be let through?** We refuse it, since the schema
-  doesn't allow it and it may be a typo.
-- **Which wins when an old name and its replacement have different values?** Neither. The
-  administrator has to settle it by editing the line.
-- **Should what follows `--` be checked?** It belongs to init, so we neither check nor rename it, and
-  refuse it unless the schema says `-- unchecked`. Rules 2 and 3 are about what comes before it.
-  So `ramdisk_size=1 -- ramdisk=2` can be written, with an alias on its replacement's line.
-- **Should a backup say which entry it's of?** It has only the entry's file name, so a/linux and
-  b/linux share a folder's numbering, and the newest backup may be of the other one. The name could
-  have the whole path in it.
-- **Should an entry that has other hard links be refused?** We replace it, and the other names keep
-  the old contents. Writing in place would update them all, but would break rule 5.
-- **Does another program write the entries while this runs?** We look for a change just before the
-  final rename, but one in that instant is lost. Closing the gap needs a lock that both take.
+None.
 
 ## Rules that must always hold
 1. A command line that is read and printed again has my parameters, in my order, with my quoting.
@@ -38,11 +17,18 @@
    quotes.
 8. Those two limits turn away no line that meets them both, and change none of its bytes.
 
+Rules 2 and 3 are about the kernel's parameters, which come before any `--`.
+
 ## Other rules
 - As in the kernel, `-` and `_` are the same in a name, and capitals matter.
+- A name that isn't in the schema is refused.
+- What follows `--` is refused unless the schema says `-- unchecked`. It's neither renamed nor checked
+  against the schema's names, so `ramdisk_size=1 -- ramdisk=2` can be written.
 - A parameter may be repeated, as `console` often is, and each of its values is checked.
 - An alias is renamed where it stands, to the newest name if there's a chain of them. It's dropped
-  if it's right beside its replacement and all their values are the same, apart from quoting.
+  only if it's right beside its replacement and all their values are the same, apart from quoting.
+  Dropping one that's further away would break rule 3, as in `ro rw read_only`.
+- An alias that disagrees with its replacement is left for the administrator to settle by an edit.
 - An integer fits in 64 signed bits, and has no leading zero, plus sign or suffix such as `M`.
 - A line is refused if it has an unclosed quote, an ASCII control character other than a tab, or,
   outside quotes, a character with the byte A0 (such as "à"), which the kernel takes for a blank.
