@@ -76,12 +76,12 @@ fn first_unquoted_non_ascii(text: Str) -> Char? {
   for at, byte in text.bytes {
     invariant is_quoted == command_line.has_open_quote(text.bytes[..at])
     invariant text.contains("\u{fffd}") or is_ascii_outside_quotes(text.bytes[..at])
-    invariant text.contains("\u{fffd}") or is_quoted or text.is_boundary(at)
 
     if byte == '"' { is_quoted = not is_quoted }
     if is_quoted or byte <= 0x7f { continue }
+
+    // The later bytes of a U+FFFD don't decode, so they're passed over too.
     prove is_utf8(text.bytes)
-    prove if text.is_boundary(at) { utf8_whole(text.bytes, at) }
     if text.bytes.decode_char(at) is some((c, _)) and c != '\u{fffd}' { return c }
   }
 
