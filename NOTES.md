@@ -22,8 +22,8 @@ Rules 2 and 3 are about the kernel's parameters, which come before any `--`.
 ## Other rules
 - As in the kernel, `-` and `_` are the same in a name, and capitals matter.
 - A name that isn't in the schema is refused.
-- What follows `--` is refused unless the schema says `-- unchecked`. It's neither renamed nor checked
-  against the schema's names, so `ramdisk_size=1 -- ramdisk=2` can be written.
+- What follows `--` is refused unless the schema says `-- unchecked`. It's neither renamed nor
+  checked against the schema's names, so `ramdisk_size=1 -- ramdisk=2` can be written.
 - A parameter may be repeated, as `console` often is, and each of its values is checked.
 - An alias is renamed where it stands, to the newest name if there's a chain of them. It's dropped
   only if it's right beside its replacement and all their values are the same, apart from quoting.
