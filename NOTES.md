@@ -16,8 +16,13 @@ None.
 7. No line is written, or called good, that's longer than my limit or has anything but ASCII outside
    quotes.
 8. Those two limits turn away no line that meets them both, and change none of its bytes.
+9. `--set` and `--remove` give each name just what I asked for. My other parameters keep their order
+   and spelling, apart from replacing aliases.
+10. No entry is replaced until all that are to be replaced have synced backups.
+11. If I haven't edited, running the command again finishes what a failure or a crash left, and
+    otherwise changes nothing.
 
-Rules 2 and 3 are about the kernel's parameters, which come before any `--`.
+Rules 2, 3 and 9 are about the kernel's parameters, which come before any `--`.
 
 ## Other rules
 - As in the kernel, `-` and `_` are the same in a name, and capitals matter.
@@ -42,6 +47,14 @@ Rules 2 and 3 are about the kernel's parameters, which come before any `--`.
 - A schema is refused if it has a second `max_bytes=` line, or anything but a comment after the
   number. That word isn't a parameter's name, so it can't be spelled with a dash, and
   `max_bytes int` declares an ordinary parameter.
+- A parameter that's removed goes with the blanks before it. If it's first, or all before it are
+  removed too, it goes with those after it. The first of a name's `--set`s keeps the blanks before
+  the place that it takes, and any other new parameter is set off by one space.
+- A `--set` or a `--remove` is refused if it has blanks around it, or isn't UTF-8. `--remove NAME=`
+  takes out just those with an empty value. A name can't be both set and removed, even if the
+  `--remove` gives a value or an old name.
+- The options' notes come before the aliases': what's taken out or replaced, in the line's order,
+  and then what's put in, in the options' order. Like the aliases', they're gone after an edit.
 - The review shows a character that could move the cursor or reorder the text as U+FFFD. The entry
   gets the character itself.
 - The end of the input counts as no. An answer that wasn't offered, or a blank one, is asked again
@@ -49,7 +62,14 @@ Rules 2 and 3 are about the kernel's parameters, which come before any `--`.
 - An edit's lines are trimmed and joined with single spaces, even inside quotes.
 - If the editor fails, the proposed line stays as it was, and anything it saved is kept in a file
   that the review names.
-- An entry that needs no change is synced, but isn't written or backed up.
+- An entry that needs no change is synced, but isn't written or backed up. Among several, it's
+  synced as it's shown, whatever becomes of the others. If that fails they still go ahead, and the
+  exit code is 4. Otherwise standard error doesn't mention it, and a change to it during the review
+  stops nothing.
+- Two hard links to one file count as two entries, and each is replaced.
+- When a failure stops several entries, standard error gives the reason for the one that met it, and
+  says of the others that they are or weren't replaced. A backup folder that can't be used counts
+  against the first. Backups that were already written are kept.
 - The folders above the entry and its backup are synced too, apart from any that you can't read.
 - The backup folder is made if it's missing. A backup has mode 0600, and is never overwritten or
   deleted.
