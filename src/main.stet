@@ -40,8 +40,10 @@ claim never uses files except [
 
 // Checks a boot entry's kernel parameters against a schema.
 type Command =
-  | check(entry: cli.File, CheckOptions)      // list the problems, and change nothing
+  | check(entries: Files, CheckOptions)       // list the problems, and change nothing
   | rewrite(entry: cli.File, RewriteOptions)  // propose a line, and replace the entry if you agree
+
+type Files = List<cli.File> where it.size > 0
 
 data CheckOptions {
   schema: cli.File,  // the parameters and values that are allowed
@@ -71,17 +73,39 @@ fn load_entry(path: Path) -> Entry {
   }
 }
 
-fn check(schema_path: Path, entry_path: Path) -> u8 {
+fn check(schema_path: Path, entry_paths: [Path]) -> u8 {
   claim never uses files except [files.read]
+
+  // The code is 0 just if every entry was read, and has a line that could be written.
   claim if succeeds {
     last load_schema(schema_path) returned site_schema
-      and last load_entry(entry_path) returned found
-      and (result == 0) == approval.is_allowed(site_schema, found.line)
+      and (result == 0)
+        == (load_entry never failed
+          and every load_entry returned found { approval.is_allowed(site_schema, found.line) })
   }
 
-  problems = approval.judge(load_schema(schema_path), load_entry(entry_path).line).problems()
-  for problem in problems { review.say("{entry_path}: {problem.message()}") }
-  if problems.is_empty() { 0 } else { 1 }
+  claim if succeeds {
+    every path in entry_paths { load_entry(path) called }
+  }
+
+  site_schema = load_schema(schema_path)
+  var exit_code: u8 = 0
+  for path in entry_paths {
+    found = load_entry(path) catch failure {
+      exit_code = match failure {
+        BadInput(e) => report(2, e.message)
+        io.Error(e) => report(2, e.unquoted())
+      }
+
+      continue
+    }
+
+    problems = approval.judge(site_schema, found.line).problems()
+    for problem in problems { review.say("{path}: {problem.message()}") }
+    if not problems.is_empty() { exit_code = max(exit_code, 1) }
+  }
+
+  exit_code
 }
 
 fn rewrite(schema_path: Path, entry_path: Path, backups: Path) -> u8 {
@@ -125,7 +149,7 @@ fn report(exit_code: u8, message: Str) -> u8 {
 fn main() -> u8 {
   command = cli.read<Command>("bootparams") catch e { return cli.report(e) }
   match command {
-    :check(file, options) => check(options.schema.path(), file.path())
+    :check(files, options) => check(options.schema.path(), files.map(file => file.path()))
     :rewrite(file, options) => rewrite(options.schema.path(), file.path(), options.backups.path())
   } catch failure {
     match failure {

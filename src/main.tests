@@ -475,3 +475,54 @@ test "a change that's made during the backup isn't overwritten" with scenarios {
     }
   })
 }
+
+const kernel_schema = """
+  root text
+  ro flag
+  rw flag
+  quiet flag
+  console text
+  loglevel int 0..7
+  acpi_osi enum Linux "Windows 2020"
+  ramdisk_size int
+  ramdisk alias ramdisk_size
+  read_only alias ro
+  -- unchecked
+  """
+
+const entry_paths: List<Text> = ["entries/a", "entries/b", "entries/c"]
+
+// Runs a test's commands on a machine that has the schema s, and an entry for each of these lines.
+fn with_entries(lines: [Text], scene: fn()) {
+  scenarios.run(main, autostart: false, files: [("s", kernel_schema)], () => {
+    for at, line in lines { write_file(entry_paths[at], entry_with(line)) }
+    scene()
+  })
+}
+
+test "check goes on past an entry that it can't use" with scenarios {
+  with_entries(["ramdisk=1", "", "root=/dev/sda2 read_only rw"], () => {
+    write_file("entries/b", "title: Empty\n")
+    expect run_command("check entries/a entries/b entries/c --schema s") == CommandResult {
+      exit_code: 2,
+      stdout: "entries/a: ramdisk is an old name for ramdisk_size\n"
+        + "entries/c: read_only is an old name for ro\n",
+      stderr: "bootparams: entries/b: it has no cmdline: line\n",
+    }
+  })
+}
+
+test "check exits with the highest code, in whatever order the entries come" with scenarios {
+  (first, first_code) = each(("a", 0), ("b", 1), ("missing", 2))
+  (second, second_code) = each(("a", 0), ("b", 1), ("missing", 2))
+  with_entries(["ro", "read_only"], () => {
+    expect run_command("check entries/{first} entries/{second} --schema s").exit_code
+      == max(first_code, second_code)
+  })
+}
+
+test "a command needs an entry" with scenarios {
+  with_entries([], () => {
+    expect run_command(each("check --schema s", "rewrite --schema s --backups b")).exit_code == 2
+  })
+}
