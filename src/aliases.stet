@@ -29,8 +29,7 @@ fn mention_of(schema: Schema, parameter: Parameter) -> Mention {
   claim is_mention_of(schema, parameter, result)
 
   written = key_of(parameter.name())
-  current = if schema.find(parameter.name()) is some(:alias(name)) { key_of(name) } else { written }
-  Mention { written, current, value: parameter.value() }
+  Mention { written, current: schema.current_key(parameter.name()), value: parameter.value() }
 }
 
 // The settings that a line gives under more than one name, and those with more than one value.

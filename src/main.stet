@@ -3,7 +3,9 @@ import cli
 import io
 import system
 import user
+import ./amendments { Amendments }
 import ./approval
+import ./command_line
 import ./entry { Entry }
 import ./review
 import ./schema { Schema }
@@ -50,13 +52,17 @@ data CheckOptions {
 }
 
 data RewriteOptions {
-  schema: cli.File,   // the parameters and values that are allowed
-  backups: cli.File,  // where to keep a copy of the old entry
+  schema: cli.File,    // the parameters and values that are allowed
+  backups: cli.File,   // where to keep a copy of the old entry
+  remove: List<Text>,  // take out each parameter with this name, or just those with this value
 }
 
 Command is cli.Cli
 CheckOptions is cli.Cli { schema as "--schema FILE" }
-RewriteOptions is cli.Cli { schema as "--schema FILE", backups as "--backups FOLDER" }
+
+RewriteOptions is cli.Cli {
+  schema as "--schema FILE", backups as "--backups FOLDER", remove as "--remove NAME[=VALUE]"
+}
 
 // A file's contents can't be used.
 type BadInput { message: Text }
@@ -108,10 +114,22 @@ fn check(schema_path: Path, entry_paths: [Path]) -> u8 {
   exit_code
 }
 
-fn rewrite(schema_path: Path, entry_path: Path, backups: Path) -> u8 {
+fn load_to_rewrite(path: Path, requested: Amendments) -> Entry {
+  found = load_entry(path)
+
+  // Without options, the review shows this as a problem that an edit can mend.
+  if not requested.is_empty() {
+    _ = command_line.parse(found.line) catch e { fail BadInput { message: "{path}: {e.message}" } }
+  }
+
+  found
+}
+
+fn rewrite(schema_path: Path, entry_path: Path, backups: Path, remove: [Text]) -> u8 {
   site_schema = load_schema(schema_path)
-  original = load_entry(entry_path)
-  line = match review.decide(site_schema, original.line) {
+  requested = amendments.parse(site_schema, remove)
+  original = load_to_rewrite(entry_path, requested)
+  line = match review.decide(site_schema, requested, original.line) {
     :confirmed(approved) => approved
     :needs_no_change => {
       store.sync_entry(entry_path) catch e {
@@ -150,10 +168,12 @@ fn main() -> u8 {
   command = cli.read<Command>("bootparams") catch e { return cli.report(e) }
   match command {
     :check(files, options) => check(options.schema.path(), files.map(file => file.path()))
-    :rewrite(file, options) => rewrite(options.schema.path(), file.path(), options.backups.path())
+    :rewrite(file, options) =>
+      rewrite(options.schema.path(), file.path(), options.backups.path(), options.remove)
   } catch failure {
     match failure {
       BadInput(e) => report(2, e.message)
+      amendments.OptionError(e) => report(2, e.message)
       io.Error(e) => report(2, e.unquoted())
     }
   }

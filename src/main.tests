@@ -526,3 +526,36 @@ test "a command needs an entry" with scenarios {
     expect run_command(each("check --schema s", "rewrite --schema s --backups b")).exit_code == 2
   })
 }
+
+const rewrite_a = "rewrite entries/a --schema s --backups b"
+
+test "what's removed is noted before the aliases, which are replaced afterward" with scenarios {
+  with_entries(["ro quiet read_only -- quiet"], () => {
+    expect run_command("{rewrite_a} --remove quiet", input: "y\n").stdout.lines() == [
+      "Current:  ro quiet read_only -- quiet",
+      "Proposed: ro -- quiet",
+      "  note: quiet is removed",
+      "  note: read_only is dropped, since ro already says the same",
+      "Replace the entry? [y]es, [e]dit, [n]o: ",
+    ]
+
+    expect read_file("entries/a") == entry_with("ro -- quiet")
+  })
+}
+
+test "a bad --remove, or a line that it can't be applied to, exits with 2" with scenarios {
+  with_entries([`quiet root="a`], () => {
+    expect run_command("{rewrite_a} --remove 'ro quiet'", input: "y\n")
+      == bad_input("--remove ro quiet isn't one kernel parameter")
+    expect run_command("{rewrite_a} --remove quiet", input: "y\n")
+      == bad_input("entries/a: a quote is never closed")
+  })
+}
+
+test "an editor that fails leaves the options' notes as they were" with scenarios {
+  with_entries(["ro quiet"], () => {
+    outcome = run_command("{rewrite_a} --remove quiet", input: "e\ny\n")
+    expect outcome.stdout.count("Proposed: ro\n  note: quiet is removed\n") == 2
+    expect read_file("entries/a") == entry_with("ro")
+  })
+}

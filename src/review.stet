@@ -3,6 +3,7 @@ import io
 import system
 import unix { Terminal }
 import ./aliases
+import ./amendments { Amended, Amendments }
 import ./approval { Approved, Verdict }
 import ./editor
 import ./schema { Schema }
@@ -19,7 +20,7 @@ fn Answer.letter(self) -> Str { @word[..1] }
 
 fn Answer.label(self) -> Text { "[{@letter()}]{@word[1..]}" }
 
-pub fn decide(schema: Schema, current: Str) -> Decision {
+pub fn decide(schema: Schema, requested: Amendments, current: Str) -> Decision {
   // The line is the one that was last shown, and the answer to that was yes.
   claim if succeeds and result is :confirmed(line) {
     last present(proposed: shown) returned :yes and shown == line.text
@@ -35,11 +36,11 @@ pub fn decide(schema: Schema, current: Str) -> Decision {
     last present(proposed: shown) returned :revise and shown == line
   }
 
-  // What's shown comes from the entry at first, and then from each edit. After an edit that failed,
-  // it's what was shown before.
+  // What's shown comes from the entry and the options at first, and then from each edit alone.
+  // After an edit that failed, it's what was shown before.
   claim before present(proposed: proposed) {
     if editor.edit_line never called {
-      proposed == aliases.rewrite(schema, current).text
+      proposed == aliases.rewrite(schema, requested.apply(schema, current).text).text
     } else if last editor.edit_line returned _ {
       last editor.edit_line returned edited and proposed == aliases.rewrite(schema, edited).text
     } else {
@@ -47,24 +48,24 @@ pub fn decide(schema: Schema, current: Str) -> Decision {
     }
   }
 
-  var draft: Text = current
+  var draft = requested.apply(schema, current)
   loop {
     invariant if editor.edit_line never called {
-      draft == current
+      draft.text == requested.apply(schema, current).text
     } else if last editor.edit_line returned _ {
-      last editor.edit_line returned edited and draft == edited
+      last editor.edit_line returned edited and draft.text == edited
     } else {
-      last present(proposed: shown) returned _ and shown == aliases.rewrite(schema, draft).text
+      last present(proposed: shown) returned _ and shown == aliases.rewrite(schema, draft.text).text
     }
 
-    proposal = aliases.rewrite(schema, draft)
+    proposal = aliases.rewrite(schema, draft.text)
     verdict = approval.judge(schema, proposal.text)
-    match (present(current, proposal.text, proposal.changes, verdict), verdict) {
+    match (present(current, proposal.text, notes_on(draft, proposal), verdict), verdict) {
       (:yes, :approved(line)) => return :confirmed(line)
       (:revise, _) => {
         problems = verdict.problems().map(problem => problem.message())
         _ = {
-          draft = editor.edit_line(proposal.text, problems)
+          draft = Amended { text: editor.edit_line(proposal.text, problems) }
         } catch e {
           say("The line wasn't edited: {e.message}")
         }
@@ -77,7 +78,11 @@ pub fn decide(schema: Schema, current: Str) -> Decision {
   }
 }
 
-fn present(current: Str, proposed: Str, changes: [aliases.Change], verdict: Verdict) -> Answer {
+fn notes_on(draft: Amended, proposal: aliases.Rewrite) -> List<Text> {
+  draft.notes() + proposal.changes.map(change => change.message())
+}
+
+fn present(current: Str, proposed: Str, notes: [Text], verdict: Verdict) -> Answer {
   // The whole line is printed before the question, and the answer is the one that was given to it.
   claim before ask {
     any say(line) returned _ { line == "Proposed: {proposed}" }
@@ -87,7 +92,7 @@ fn present(current: Str, proposed: Str, changes: [aliases.Change], verdict: Verd
 
   say("Current:  {current}")
   say("Proposed: {proposed}")
-  for change in changes { say("  note: {change.message()}") }
+  for note in notes { say("  note: {note}") }
   for problem in verdict.problems() { say("  problem: {problem.message()}") }
 
   if verdict is :refused(_) {

@@ -54,6 +54,11 @@ pub fn key_of(name: Str) -> Text {
 // An alias's replacement is the newest name, even if it has been renamed more than once.
 pub fn Schema.find(self, name: Str) -> read Declaration? { @declarations.get(key_of(name)) }
 
+// Names that set the same thing have the same key, since an old name counts as its replacement.
+pub fn Schema.current_key(self, name: Str) -> Text {
+  if @find(name) is some(:alias(replacement)) { key_of(replacement) } else { key_of(name) }
+}
+
 fn Draft.find(self, name: Str) -> read Declaration? { @declarations.get(key_of(name)) }
 
 pub fn parse(text: Str) -> Schema {
