@@ -9,13 +9,13 @@ const site = """
   -- unchecked
   """
 
-fn amended(text: Str, removals: [Text] = []) -> Amended {
+fn amended(text: Str, sets: [Text] = [], removals: [Text] = []) -> Amended {
   site_schema = schema.parse(site)
-  parse(site_schema, removals).apply(site_schema, text)
+  parse(site_schema, sets, removals).apply(site_schema, text)
 }
 
-fn refusal(removals: [Text] = []) -> Text? {
-  _ = parse(schema.parse(site), removals) catch OptionError(e) { return e.message }
+fn refusal(sets: [Text] = [], removals: [Text] = []) -> Text? {
+  _ = parse(schema.parse(site), sets, removals) catch OptionError(e) { return e.message }
   none
 }
 
@@ -67,4 +67,88 @@ test "a --remove has to be one kernel parameter" {
 
 test "a --remove can name what a line mustn't have" {
   expect amended("root=café level=9 ro", removals: ["root=café", "level=9"]).text == "ro"
+}
+
+test "a name's sets replace all its parameters, and stand together where the last one stood" {
+  outcome = amended("oldest=1  ro\tnew_name=2  quiet -- new_name=3", sets: [
+    `"new-name=a b"`,
+    "level=1",
+    "new_name",
+    "new_name",
+  ])
+
+  expect outcome.text == "ro\t\"new-name=a b\" new_name new_name  quiet level=1 -- new_name=3"
+  expect outcome.notes() == [
+    "oldest=1 is removed",
+    "new_name=2 is removed",
+    `"new-name=a b" is added`,
+    "level=1 is added",
+    "new_name is added",
+    "new_name is added",
+  ]
+}
+
+test "parameters stay where they are only if they have just those spellings, in that order" {
+  sets: List<Text> = ["console=a", "console=b"]
+  expect amended("console=a\tro  console=b ", sets) == Amended { text: "console=a\tro  console=b " }
+
+  text = each(
+    "console=b ro console=a",
+    `console=a ro console="b"`,
+    "console=a console=a ro console=b",
+    "ro console=a",
+  )
+
+  expect amended(text, sets).text == "ro console=a console=b"
+}
+
+test "names that the line lacks follow the kernel's last parameter, in the order given" {
+  expect amended("ro  -- console=a", sets: ["console=a", "level=1", "console=b"]).text
+    == "ro console=a level=1 console=b  -- console=a"
+}
+
+test "a new parameter is set off by one space, and no line begins with a blank" {
+  (text, expected) = each(
+    ("", "level=1"),
+    ("ro\t", "ro level=1\t"),
+    ("--  x ", "level=1 --  x "),
+    ("quiet\t", "level=1"),
+    ("quiet\t-- x", "level=1 -- x"),
+    ("quiet\tlevel=2\t", "level=1\t"),
+    ("level=2\tlevel=3  ro", "level=1  ro"),
+  )
+
+  expect amended(text, sets: ["level=1"], removals: ["quiet"]).text == expected
+}
+
+test "a --set has to be one kernel parameter" {
+  argument = each("", "console=a b", " ro", "ro ", "--", "ro --", "-- ro")
+  expect refusal(sets: ["ro", argument]) == "--set {argument} isn't one kernel parameter"
+}
+
+test "a --set has to pass the check alone" {
+  (argument, problem) = each(
+    ("oldest=1", "oldest is an old name for new_name"),
+    ("quite", `"quite" isn't in the schema`),
+    ("ro=1", "ro=1 isn't allowed: ro takes no value"),
+    ("console=\"a\nb\"", "the line has a control character"),
+    ("console=é", "U+00E9 is outside quotes, where only ASCII is allowed"),
+    ("console={"x".repeat(2040)}", "the line has 2048 bytes, and the limit is 2047"),
+  )
+
+  expect refusal(sets: [argument]) == "--set {argument}: {problem}"
+}
+
+test "a --set has the bytes that were typed, and is refused if they aren't UTF-8" {
+  typed = "console=\"é\u{10fee9}\""
+  expect amended("", sets: [system.decode_file_name(typed.bytes)]).text == typed
+
+  latin_1 = system.decode_file_name(concat(["console=\"", [u8(0xe9)], "\""]))
+  expect refusal(sets: [latin_1]) == "--set {latin_1} isn't UTF-8"
+}
+
+test "a name can't be both set and removed, under any spelling or with any value" {
+  removal = each("new-name", "oldest", "new_name=2")
+  expect refusal(sets: ["ro", "new-name=1"], removals: ["quiet", removal])
+    == "--remove {removal}: new_name is both set and removed"
 }

@@ -54,6 +54,7 @@ data CheckOptions {
 data RewriteOptions {
   schema: cli.File,    // the parameters and values that are allowed
   backups: cli.File,   // where to keep a copy of the old entry
+  set: List<Text>,     // write this parameter, in place of those that have its name
   remove: List<Text>,  // take out each parameter with this name, or just those with this value
 }
 
@@ -61,7 +62,10 @@ Command is cli.Cli
 CheckOptions is cli.Cli { schema as "--schema FILE" }
 
 RewriteOptions is cli.Cli {
-  schema as "--schema FILE", backups as "--backups FOLDER", remove as "--remove NAME[=VALUE]"
+  schema as "--schema FILE",
+  backups as "--backups FOLDER",
+  set as "--set PARAMETER",
+  remove as "--remove NAME[=VALUE]"
 }
 
 // A file's contents can't be used.
@@ -125,9 +129,9 @@ fn load_to_rewrite(path: Path, requested: Amendments) -> Entry {
   found
 }
 
-fn rewrite(schema_path: Path, entry_path: Path, backups: Path, remove: [Text]) -> u8 {
+fn rewrite(schema_path: Path, entry_path: Path, backups: Path, set: [Text], remove: [Text]) -> u8 {
   site_schema = load_schema(schema_path)
-  requested = amendments.parse(site_schema, remove)
+  requested = amendments.parse(site_schema, set, remove)
   original = load_to_rewrite(entry_path, requested)
   line = match review.decide(site_schema, requested, original.line) {
     :confirmed(approved) => approved
@@ -168,8 +172,13 @@ fn main() -> u8 {
   command = cli.read<Command>("bootparams") catch e { return cli.report(e) }
   match command {
     :check(files, options) => check(options.schema.path(), files.map(file => file.path()))
-    :rewrite(file, options) =>
-      rewrite(options.schema.path(), file.path(), options.backups.path(), options.remove)
+    :rewrite(file, options) => rewrite(
+      options.schema.path(),
+      file.path(),
+      options.backups.path(),
+      options.set,
+      options.remove,
+    )
   } catch failure {
     match failure {
       BadInput(e) => report(2, e.message)

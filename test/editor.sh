@@ -6,11 +6,12 @@ mkdir drafts
 export TMPDIR="$PWD/drafts"
 printf 'ro flag\nloglevel int 0..7\nverbosity alias loglevel\n' > schema
 
-# review LINE EDITOR ANSWERS CODE: reviews a new entry with that line, and checks the exit code.
+# review LINE EDITOR ANSWERS CODE [OPTIONS]: reviews a new entry with that line, and checks the exit
+# code.
 review() {
   printf 'title: Linux\ncmdline: %s\n' "$1" > entry
   code=0
-  printf '%b' "$3" | EDITOR=$2 "$PROGRAM" rewrite entry --schema schema --backups backups \
+  printf '%b' "$3" | EDITOR=$2 "$PROGRAM" rewrite entry --schema schema --backups backups ${5-} \
     > out 2>&1 || code=$?
   [ "$code" = "$4" ] || { echo "with $2, expected exit code $4, but got $code: $(cat out)"; exit 1; }
 }
@@ -57,6 +58,12 @@ review "$longest ro" "sed -i '1s/ ro//'" 'e\ny\n' 0
 expect_line "$longest"
 review "$longest" "sed -i '1s/$/0/'" 'e\ny\n' 1
 expect_line "$longest"
+
+# The editor gets the line with the options applied, and they aren't applied again, or noted again.
+review 'ro loglevel=3' 'sed -i "1s/^loglevel=7$/loglevel=5 ro/"' 'e\ny\n' 0 \
+  '--remove ro --set loglevel=7'
+expect_line 'loglevel=5 ro'
+test "$(grep -c '^  note: ' out)" = 3
 
 # A second edit starts from the first.
 review 'verbosity=3' 'sed -i "1s/$/ ro/"' 'e\ne\ny\n' 0
