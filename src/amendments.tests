@@ -1,3 +1,5 @@
+import ./aliases
+
 const site = """
   ro flag
   quiet flag
@@ -151,4 +153,99 @@ test "a name can't be both set and removed, under any spelling or with any value
   removal = each("new-name", "oldest", "new_name=2")
   expect refusal(sets: ["ro", "new-name=1"], removals: ["quiet", removal])
     == "--remove {removal}: new_name is both set and removed"
+}
+
+// What a word means is written beside it, so that the model needs no parser and no schema.
+table Word   | text: Str       | name: Str | value: Str | can_be_set: Bool {
+  ro         | "ro"            | "ro"      | "bare"     | true
+  tty        | "console=a"     | "console" | "a"        | true
+  quoted_tty | `"console=a"`   | "console" | "a"        | true
+  serial     | `console="b c"` | "console" | "b c"      | true
+  console    | "console"       | "console" | "bare"     | true
+  newest     | "new-name=1"    | "new"     | "1"        | true
+  older      | "old_name=1"    | "new"     | "1"        | false
+  oldest     | "oldest=2"      | "new"     | "2"        | false
+  old_bare   | "oldest"        | "new"     | "bare"     | false
+  unknown    | "x"             | "x"       | "bare"     | false
+}
+
+table Blanks | text: Str {
+  space      | " "
+  tab        | "\t"
+  both       | " \t"
+}
+
+// A word and the blanks after it.
+data Piece { text: Text, blanks: Text }
+
+// Follows the ticket's words, a piece at a time. `tail` is empty, or begins with `--`.
+fn model(words: [(Word, Blanks)], tail: Str, sets: [Word], removals: [Word]) -> (Text, List<Text>) {
+  var pieces = words.map(((word, blanks)) => Piece { text: word.text, blanks: blanks.text })
+  var notes = List<Text>(), added = List<Text>()
+  is_as_asked = sets.map(
+    set => words.map(pair => pair.0).filter(word => word.name == set.name)
+      == sets.filter(other => other.name == set.name)
+  )
+
+  var at = 0
+  for index, (word, _) in words {
+    own_sets = sets.filter(set => set.name == word.name)
+    is_replaced = sets.find_where(set => set.name == word.name) is some(i) and not is_as_asked[i]
+    is_removed = removals.any(
+      removal => removal.name == word.name
+        and (removal.value == "bare" or removal.value == word.value)
+    )
+
+    if is_replaced or is_removed { notes.push("{word.text} is removed") }
+    if is_replaced and words[index + 1..].all(later => later.0.name != word.name) {
+      pieces[at].text = own_sets.map(set => set.text).join(" ")
+      at += 1
+    } else if is_replaced or is_removed {
+      gone = pieces.remove(at)
+      if at > 0 { pieces[at - 1].blanks = gone.blanks }
+    } else {
+      at += 1
+    }
+  }
+
+  for index, set in sets {
+    if not is_as_asked[index] { notes.push("{set.text} is added") }
+    if words.all(pair => pair.0.name != set.name) { added.push(set.text) }
+  }
+
+  if not added.is_empty() {
+    if edit pieces.last() is some(last) {
+      last.text.add(" {added.join(" ")}")
+    } else {
+      pieces.push(Piece { text: added.join(" "), blanks: if tail == "" { "" } else { " " } })
+    }
+  }
+
+  (pieces.map(piece => piece.text + piece.blanks).join("") + tail, notes)
+}
+
+type FewWords = List<Word> where it.size <= 4
+
+test "the options do as a plain model does, and a second run changes nothing" (
+  words: List<(Word, Blanks)>,
+  has_init_arguments: Bool,
+  to_set: FewWords,
+  to_remove: FewWords,
+) {
+  sets = to_set.filter(word => word.can_be_set)
+  set_texts = sets.map(word => Text(word.text))
+  removal_texts = to_remove.map(word => Text(word.text))
+  if to_remove.any(removal => sets.any(set => set.name == removal.name)) {
+    expect refusal(set_texts, removal_texts)?.ends_with("is both set and removed") == true
+  }
+
+  removals = to_remove.filter(removal => sets.all(set => set.name != removal.name))
+  removed_texts = removals.map(word => Text(word.text))
+  tail = if has_init_arguments { "--\tro  oldest=2 " } else { "" }
+  text = words.map(((word, blanks)) => word.text + blanks.text).join("") + tail
+  outcome = amended(text, set_texts, removed_texts)
+  expect (outcome.text, outcome.notes()) == model(words, tail, sets, removals)
+
+  proposed = aliases.rewrite(schema.parse(site), outcome.text).text
+  expect amended(proposed, set_texts, removed_texts) == Amended { text: proposed }
 }
