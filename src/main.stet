@@ -9,32 +9,38 @@ import ./command_line
 import ./entry { Entry }
 import ./review
 import ./schema { Schema }
-import ./store
+import ./store { Replacement }
 
-// An entry is only given a line that was confirmed, and that the schema allows.
-claim before store.replace_line(line: line) {
-  last review.decide returned :confirmed(confirmed) and confirmed == line
+// An entry is only given a line that was confirmed, in a review of that entry's own line.
+claim before store.replace_lines(replacements, _) {
+  every replacement in replacements {
+    last review.decide(current: reviewed) returned :confirmed(confirmed)
+      and confirmed == replacement.line
+      and reviewed == replacement.entry.line
+  }
 }
 
-claim before store.replace_line(line: line) {
-  last load_schema returned site_schema and approval.is_allowed(site_schema, line.text)
-}
-
-// The review was of that entry's own line.
-claim before store.replace_line(entry: original) {
-  last review.decide(current: reviewed) returned _ and reviewed == original.line
+// The schema allows that line.
+claim before store.replace_lines(replacements, _) {
+  last load_schema returned site_schema and every replacement in replacements {
+    approval.is_allowed(site_schema, replacement.line.text)
+  }
 }
 
 // What's backed up, and kept around the new line, is all that was read from that entry.
-claim before store.replace_line(path, original, _, _) {
-  any io.read(source, _) returned contents {
-    source == path and contents == original.before + original.line.bytes + original.after
+claim before store.replace_lines(replacements, _) {
+  every replacement in replacements {
+    original = replacement.entry
+    any io.read(source, _) returned contents {
+      source == replacement.path
+        and contents == original.before + original.line.bytes + original.after
+    }
   }
 }
 
 claim never uses files except [
   files.read,
-  store.replace_line,
+  store.replace_lines,
   io.sync,
   io.sync_parent,
   user.any_editor,
@@ -145,27 +151,57 @@ fn rewrite(schema_path: Path, entry_path: Path, backups: Path, set: [Text], remo
     :declined => return report(1, "{entry_path} wasn't replaced")
   }
 
-  backup = store.replace_line(entry_path, original, line, backups) catch failure {
-    return report_unsaved(entry_path, failure)
-  }
-
-  // This goes to standard error, so that a closed pipe can't make a saved change look failed.
-  report(0, "{entry_path} is replaced, and its backup is {backup}")
+  save([Replacement { path: entry_path, entry: original, line }], backups)
 }
 
-fn report_unsaved(path: Path, failure: store.SaveError) -> u8 {
+// Says what became of each entry, and returns the exit code.
+fn save(replacements: [Replacement], backups: Path) -> u8 {
+  backup_names = store.replace_lines(replacements, backups) catch stopped {
+    return report_stop(replacements, stopped)
+  }
+
+  for at, backup in backup_names { report_replaced(replacements[at].path, backup) }
+  0
+}
+
+fn report_stop(replacements: [Replacement], stopped: store.Stopped) -> u8 {
+  for at, replacement in replacements {
+    if stopped.backups_of_replaced.get(at) is some(backup) {
+      report_replaced(replacement.path, backup)
+    } else if at == stopped.at {
+      report_unsaved(replacement.path, stopped.reason)
+    } else {
+      tell("{replacement.path} wasn't replaced")
+    }
+  }
+
+  if stopped.backups_of_replaced.is_empty() and stopped.reason is not :in_doubt(_, _) {
+    3
+  } else {
+    4
+  }
+}
+
+// This goes to standard error, so that a closed pipe can't make a saved change look failed.
+fn report_replaced(path: Path, backup: Str) {
+  tell("{path} is replaced, and its backup is {backup}")
+}
+
+fn report_unsaved(path: Path, failure: store.SaveError) {
   match failure {
-    :changed => report(3, "{path} wasn't replaced, since it changed during the review")
-    :not_backed_up(e) =>
-      report(3, "{path} wasn't replaced, since its backup failed: {e.unquoted()}")
-    :not_replaced(e) => report(3, "{path} wasn't replaced: {e.unquoted()}")
+    :changed => tell("{path} wasn't replaced, since it changed during the review")
+    :not_backed_up(e) => tell("{path} wasn't replaced, since its backup failed: {e.unquoted()}")
+    :not_replaced(e) => tell("{path} wasn't replaced: {e.unquoted()}")
     :in_doubt(e, backup) =>
-      report(4, "{path} may or may not be replaced, and its backup is {backup}: {e.unquoted()}")
+      tell("{path} may or may not be replaced, and its backup is {backup}: {e.unquoted()}")
   }
 }
+
+fn tell(message: Str) { Log.line("bootparams: {system.unquoted_line(message)}") }
 
 fn report(exit_code: u8, message: Str) -> u8 {
-  io.report(exit_code, "bootparams: {system.unquoted_line(message)}")
+  tell(message)
+  exit_code
 }
 
 fn main() -> u8 {

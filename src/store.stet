@@ -1,4 +1,5 @@
-// Replaces a boot entry, once its backup is safely on the disk. Nothing else writes to an entry.
+// Replaces boot entries, once all their backups are safely on the disk. Nothing else writes to an
+// entry.
 import file_changes { Snapshot }
 import io
 import system
@@ -11,21 +12,48 @@ pub type SaveError =
   | not_replaced(io.Error)
   | in_doubt(io.Error, backup: Text)  // The disk failed, and may hold either version of the entry.
 
-// `entry` is what was read from `path`. Returns the name of the backup.
-pub fn replace_line(path: Path, entry: Entry, line: Approved, backups: Path) -> Text {
-  // `save_new_private` returns only once the file and its name are synced, and overwrites nothing.
-  claim before Snapshot.replace_if_unchanged(replaced, _, _, _) {
-    any io.save_new_private(_, copied, _) returned _ { replaced.bytes == copied }
+// `entry` is what was read from `path`.
+pub data Replacement { path: Path, entry: Entry, line: Approved }
+
+pub data Stopped {
+  at: Size,  // which entry met the failure
+  reason: SaveError,
+  backups_of_replaced: List<Text> = [],  // one for each of the first entries, which were replaced
+}
+
+fn Replacement.old_bytes(self) -> List<u8> { @entry.with_line(@entry.line) }
+
+// The entries need different file names. Returns the names of their backups.
+pub fn replace_lines(replacements: [Replacement], backups: Path) -> List<Text> {
+  // No entry is touched until every one has a backup of its own.
+  claim before Snapshot.replace_if_unchanged {
+    every replacement in replacements {
+      any back_up(path, copied) returned _ {
+        path == replacement.path
+          and copied
+            == replacement.entry.before + replacement.entry.line.bytes + replacement.entry.after
+      }
+    }
   }
 
+  // They're replaced in order, each once, and none after a failure.
   claim before Snapshot.replace_if_unchanged(replaced, target, written, _) {
-    target == path
-      and replaced.bytes == entry.before + entry.line.bytes + entry.after
-      and written == entry.before + line.text.bytes + entry.after
+    Snapshot.replace_if_unchanged never failed
+      and replacements.get(Snapshot.replace_if_unchanged.calls.size) is some(next)
+      and target == next.path
+      and replaced.bytes == next.entry.before + next.entry.line.bytes + next.entry.after
+      and written == next.entry.before + next.line.text.bytes + next.entry.after
   }
 
-  claim if succeeds { Snapshot.replace_if_unchanged returned _ }
-  claim if fails :not_backed_up(_) { Snapshot.replace_if_unchanged never called }
+  claim if succeeds {
+    Snapshot.replace_if_unchanged never failed
+      and Snapshot.replace_if_unchanged.calls.size == replacements.size
+  }
+
+  claim if fails Stopped { reason: :not_backed_up(_), .. } {
+    Snapshot.replace_if_unchanged never called
+  }
+
   claim never uses files except [
     files.read,
     io.make_folders,
@@ -35,24 +63,41 @@ pub fn replace_line(path: Path, entry: Entry, line: Approved, backups: Path) -> 
     Snapshot.replace_if_unchanged,
   ]
 
-  original = entry.with_line(entry.line)
-
   // Runs take turns, so that two don't choose the same name for their backups.
-  _lock = lock_folder(backups) catch e { fail SaveError.not_backed_up(e) }
-  current = file_changes.snapshot(path) catch e { fail SaveError.not_replaced(e) }
-  if current.bytes != original { fail SaveError.changed }
+  _lock = lock_folder(backups) catch e { fail Stopped { at: 0, reason: :not_backed_up(e) } }
+  check_unchanged(replacements, first: 0)
+  backup_names = back_up_all(replacements, backups)
+  for at, replacement in replacements {
+    sync_way_to(replacement.path) catch e { fail Stopped { at, reason: :not_replaced(e) } }
+  }
 
-  backup = back_up(path, original, backups) catch e { fail SaveError.not_backed_up(e) }
-  sync_way_to(path) catch e { fail SaveError.not_replaced(e) }
-  current.replace_if_unchanged(path, entry.with_line(line.text)) catch e {
-    fail match e.reason {
-      :changed => SaveError.changed
-      :other => SaveError.in_doubt(e, backup)
-      else => SaveError.not_replaced(e)
+  // The backups took a while. Replacing the first entry will find a change to that one.
+  check_unchanged(replacements, first: 1)
+  for at, replacement in replacements {
+    original = Snapshot { bytes: replacement.old_bytes() }
+    new_bytes = replacement.entry.with_line(replacement.line.text)
+    original.replace_if_unchanged(replacement.path, new_bytes) catch e {
+      reason: SaveError = match e.reason {
+        :changed => :changed
+        :other => :in_doubt(e, backup_names[at])
+        else => :not_replaced(e)
+      }
+
+      fail Stopped { at, reason, backups_of_replaced: backup_names[..at] }
     }
   }
 
-  backup
+  backup_names
+}
+
+fn check_unchanged(replacements: [Replacement], first: Size) {
+  for at in first..replacements.size {
+    current = file_changes.snapshot(replacements[at].path) catch e {
+      fail Stopped { at, reason: :not_replaced(e) }
+    }
+
+    if current.bytes != replacements[at].old_bytes() { fail Stopped { at, reason: :changed } }
+  }
 }
 
 // A run that was killed, or whose last sync failed, may have replaced the entry only in memory, and
@@ -78,19 +123,43 @@ fn lock_folder(folder: Path) -> io.Lock {
   io.lock(folder)
 }
 
+fn back_up_all(replacements: [Replacement], backups: Path) -> List<Text> {
+  taken = {
+    sync_way_to(backups)
+    io.list_names(backups)
+  } catch e {
+    fail Stopped { at: 0, reason: :not_backed_up(e) }
+  }
+
+  var names = List<Text>()
+  for at, replacement in replacements {
+    name = back_up(replacement.path, replacement.old_bytes(), backups, taken) catch e {
+      fail Stopped { at, reason: :not_backed_up(e) }
+    }
+
+    names.push(name)
+  }
+
+  names
+}
+
 // A backup is private, since a command line can hold a password.
-fn back_up(path: Path, contents: [u8], backups: Path) -> Text {
+fn back_up(path: Path, contents: [u8], backups: Path, taken: [Text]) -> Text {
+  // `save_new_private` returns only once the file and its name are synced, and overwrites nothing.
+  claim if succeeds {
+    any io.save_new_private(_, copied, _) returned _ { copied == contents }
+  }
+
   file_name = path.name() else fail io.error(path, :invalid)
-  name = next_backup_name(system.decode_file_name(file_name.bytes), io.list_names(backups))
+  name = next_backup_name(system.decode_file_name(file_name.bytes), taken)
   backup: Path = "{backups}/{name}"
-  sync_way_to(backups)
   io.save_new_private(backup, contents)
   backup.display()
 }
 
 // The newest backup has the highest number, even if older ones have been deleted.
 fn next_backup_name(entry_name: Str, taken: [Text]) -> Text {
-  numbers =
-    taken.filter_map(name => name.strip_prefix("{entry_name}.")?.strip_suffix(".bak")?.to_u64())
+  prefix = "{entry_name}."
+  numbers = taken.filter_map(name => name.strip_prefix(prefix)?.strip_suffix(".bak")?.to_u64())
   "{entry_name}.{i128(numbers.max() else 0) + 1}.bak"
 }

@@ -13,12 +13,17 @@ fn disk_with_entry() -> FakeDisk {
 
 with Fs, Disk, FileInfo, FileControl = disk_with_entry()
 
-fn add_quiet(path: Path = "boot/linux", backups: Path = "backups") -> Text {
+fn quiet_for(path: Path, contents: Str = old_entry) -> Replacement {
   :approved(line) = approval.judge(schema.parse("ro flag\nquiet flag"), "ro quiet") else {
     panic("the schema allows this line")
   }
 
-  replace_line(path, entry.parse(old_entry), line, backups)
+  Replacement { path, entry: entry.parse(contents), line }
+}
+
+fn add_quiet(path: Path = "boot/linux", backups: Path = "backups") -> Text {
+  saved = replace_lines([quiet_for(path)], backups) catch Stopped(stopped) { fail stopped.reason }
+  saved[0]
 }
 
 fn has(path: Str, contents: Str) -> Bool { Fs.files.get(path) == contents.bytes }
@@ -185,3 +190,67 @@ test "an earlier backup is never overwritten" {
 
 expect next_backup_name("a", ["a.10.bak", "a.2.bak", "a.1.50.bak", "ab.70.bak", "a.90"])
   == "a.11.bak"
+
+const names: List<Text> = ["a", "b", "c"]
+
+fn old_bytes_of(name: Str) -> Text { "title: {name}\ncmdline: ro\n" }
+
+fn three_entries() -> List<Replacement> {
+  for name in names { Fs.files["boot/{name}"] = old_bytes_of(name).into_bytes() }
+  names.map(name => quiet_for("boot/{name}", old_bytes_of(name)))
+}
+
+fn replaced_names() -> List<Text> {
+  names.filter(name => has("boot/{name}", "title: {name}\ncmdline: ro quiet\n"))
+}
+
+test "every backup is written and synced before the first entry is touched" {
+  Fs.files["backups/b.4.bak"] = []
+  expect replace_lines(three_entries(), "backups")
+    == ["backups/a.1.bak", "backups/b.5.bak", "backups/c.1.bak"]
+  expect replaced_names() == names and has("backups/b.5.bak", old_bytes_of("b"))
+
+  expect Disk.draft_in_turn(name: "a") called
+  expect before Disk.draft_in_turn(name: drafted) {
+    drafted != "a".bytes
+      or (Disk.publish.calls.size == 3
+        and after Disk.publish returned _ { Disk.sync_yielding returned :done })
+  }
+}
+
+test "if any entry's backup fails, none is replaced" {
+  replacements = three_entries()
+  at = each(0..3)
+  Fs.free_bytes = at * old_bytes_of("a").size
+  expect replace_lines(replacements, "backups") fails Stopped {
+    at: stop,
+    reason: :not_backed_up(_),
+    backups_of_replaced: [],
+  } and stop == at
+
+  expect names.all(name => has("boot/{name}", old_bytes_of(name)))
+}
+
+test "if any entry has changed or gone, none is replaced or backed up" {
+  replacements = three_entries()
+  at = each(0..3)
+  if each(false, true) { io.remove("boot/{names[at]}") } else { io.save("boot/{names[at]}", "") }
+  expect replace_lines(replacements, "backups") fails Stopped {
+    at: stop,
+    reason: :changed,
+    backups_of_replaced: [],
+  } and stop == at
+
+  expect replaced_names().is_empty() and io.list_names("backups").is_empty()
+}
+
+test "replacing stops at the first entry that can't be written" {
+  replacements = three_entries()
+  at = each(0..3)
+  file_details.chmod("boot/{names[at]}", 0o444)
+  expect replace_lines(replacements, "backups") fails stopped
+    and stopped.at == at
+    and stopped.reason is :not_replaced(_)
+    and stopped.backups_of_replaced == names[..at].map(name => "backups/{name}.1.bak")
+  expect replaced_names() == names[..at]
+}
