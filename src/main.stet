@@ -14,11 +14,26 @@ import ./store { Replacement }
 // An entry is only given a line that was confirmed, in a review of that entry's own line.
 claim before store.replace_lines(replacements, _) {
   every replacement in replacements {
-    last review.decide(current: reviewed) returned :confirmed(confirmed)
-      and confirmed == replacement.line
-      and reviewed == replacement.entry.line
+    is_confirmed_alone(replacement) or is_confirmed_among_several(replacement)
   }
 }
+
+spec fn is_confirmed_alone(replacement: Replacement) -> Bool {
+  last review.decide(current: reviewed) returned :confirmed(confirmed)
+    and confirmed == replacement.line
+    and reviewed == replacement.entry.line
+}
+
+spec fn is_confirmed_among_several(replacement: Replacement) -> Bool {
+  last review.confirm_several returned true
+    and any review.show_entry(current: reviewed) returned :approved(shown) {
+      shown == replacement.line and reviewed == replacement.entry.line
+    }
+}
+
+// The question comes after all of the entries, and only if none has a problem.
+claim before review.show_entry { review.confirm_several never called }
+claim before review.confirm_several { review.show_entry never returned :refused(_) }
 
 // The schema allows that line.
 claim before store.replace_lines(replacements, _) {
@@ -46,10 +61,10 @@ claim never uses files except [
   user.any_editor,
 ]
 
-// Checks a boot entry's kernel parameters against a schema.
+// Checks boot entries' kernel parameters against a schema.
 type Command =
-  | check(entries: Files, CheckOptions)       // list the problems, and change nothing
-  | rewrite(entry: cli.File, RewriteOptions)  // propose a line, and replace the entry if you agree
+  | check(entries: Files, CheckOptions)      // list the problems, and change nothing
+  | rewrite(entries: Files, RewriteOptions)  // propose lines, and replace the entries if you agree
 
 type Files = List<cli.File> where it.size > 0
 
@@ -59,7 +74,7 @@ data CheckOptions {
 
 data RewriteOptions {
   schema: cli.File,    // the parameters and values that are allowed
-  backups: cli.File,   // where to keep a copy of the old entry
+  backups: cli.File,   // where to keep a copy of each old entry
   set: List<Text>,     // write this parameter, in place of those that have its name
   remove: List<Text>,  // take out each parameter with this name, or just those with this value
 }
@@ -124,34 +139,112 @@ fn check(schema_path: Path, entry_paths: [Path]) -> u8 {
   exit_code
 }
 
-fn load_to_rewrite(path: Path, requested: Amendments) -> Entry {
-  found = load_entry(path)
+data Target { path: Path, entry: Entry }
 
-  // Without options, the review shows this as a problem that an edit can mend.
-  if not requested.is_empty() {
-    _ = command_line.parse(found.line) catch e { fail BadInput { message: "{path}: {e.message}" } }
+fn load_targets(paths: [Path], requested: Amendments) -> List<Target> {
+  var targets = List<Target>()
+  for path in paths {
+    found = load_entry(path)
+
+    // Without options, the review shows this as a problem, which an edit can mend.
+    if not requested.is_empty() {
+      _ = command_line.parse(found.line) catch e {
+        fail BadInput { message: "{path}: {e.message}" }
+      }
+    }
+
+    targets.push(Target { path, entry: found })
   }
 
-  found
+  targets
 }
 
-fn rewrite(schema_path: Path, entry_path: Path, backups: Path, set: [Text], remove: [Text]) -> u8 {
+// Two hard links aren't one entry, since replacing either leaves the other as it was.
+fn check_distinct(paths: [Path]) {
+  var by_name = Map<List<u8>, Size>(), by_real_path = Map<Text, Size>()
+  for at, path in paths {
+    name = path.name() else fail io.error(path, :invalid)
+    same_name = by_name.get_or_insert(name.bytes, at)
+    if same_name != at {
+      fail BadInput {
+        message: "{paths[same_name]} and {path} have the same file name, so their backups couldn't be told apart",
+      }
+    }
+
+    same_file = by_real_path.get_or_insert(io.real_path(path), at)
+    if same_file != at {
+      fail BadInput { message: "{paths[same_file]} and {path} are one file" }
+    }
+  }
+}
+
+fn rewrite(
+  schema_path: Path,
+  entry_paths: [Path],
+  backups: Path,
+  set: [Text],
+  remove: [Text],
+) -> u8 {
   site_schema = load_schema(schema_path)
   requested = amendments.parse(site_schema, set, remove)
-  original = load_to_rewrite(entry_path, requested)
-  line = match review.decide(site_schema, requested, original.line) {
-    :confirmed(approved) => approved
-    :needs_no_change => {
-      store.sync_entry(entry_path) catch e {
-        return report(4, "{entry_path} may not be safely on the disk: {e.unquoted()}")
-      }
+  targets = load_targets(entry_paths, requested)
+  if targets is [target] { return rewrite_one(site_schema, requested, target, backups) }
 
-      return 0
+  check_distinct(entry_paths)
+  rewrite_several(site_schema, requested, targets, backups)
+}
+
+fn rewrite_one(site_schema: Schema, requested: Amendments, target: Target, backups: Path) -> u8 {
+  match review.decide(site_schema, requested, target.entry.line) {
+    :confirmed(line) =>
+      save([Replacement { path: target.path, entry: target.entry, line }], backups)
+    :needs_no_change => sync_unchanged(target.path)
+    :declined => report(1, "{target.path} wasn't replaced")
+  }
+}
+
+fn rewrite_several(
+  site_schema: Schema,
+  requested: Amendments,
+  targets: [Target],
+  backups: Path,
+) -> u8 {
+  var replacements = List<Replacement>(), unfinished = List<Path>()
+  var has_problem = false, sync_code: u8 = 0
+  for target in targets {
+    match review.show_entry(site_schema, requested, target.path.display(), target.entry.line) {
+      :approved(line) if line.text == target.entry.line => {
+        sync_code = max(sync_code, sync_unchanged(target.path))
+        continue
+      }
+      :approved(line) =>
+        replacements.push(Replacement { path: target.path, entry: target.entry, line })
+      :refused(_) => has_problem = true
     }
-    :declined => return report(1, "{entry_path} wasn't replaced")
+
+    unfinished.push(target.path)
   }
 
-  save([Replacement { path: entry_path, entry: original, line }], backups)
+  if has_problem {
+    review.say("No entry is replaced while any has a problem.")
+  } else if replacements.is_empty() {
+    review.say("No entry needs a change.")
+    return sync_code
+  } else if review.confirm_several(replacements.size, targets.size) {
+    return max(sync_code, save(replacements, backups))
+  }
+
+  for path in unfinished { tell("{path} wasn't replaced") }
+  max(sync_code, 1)
+}
+
+// Returns the exit code.
+fn sync_unchanged(path: Path) -> u8 {
+  store.sync_entry(path) catch e {
+    return report(4, "{path} may not be safely on the disk: {e.unquoted()}")
+  }
+
+  0
 }
 
 // Says what became of each entry, and returns the exit code.
@@ -208,9 +301,9 @@ fn main() -> u8 {
   command = cli.read<Command>("bootparams") catch e { return cli.report(e) }
   match command {
     :check(files, options) => check(options.schema.path(), files.map(file => file.path()))
-    :rewrite(file, options) => rewrite(
+    :rewrite(files, options) => rewrite(
       options.schema.path(),
-      file.path(),
+      files.map(file => file.path()),
       options.backups.path(),
       options.set,
       options.remove,

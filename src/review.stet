@@ -90,11 +90,7 @@ fn present(current: Str, proposed: Str, notes: [Text], verdict: Verdict) -> Answ
 
   claim if succeeds { last ask returned answer and answer == result }
 
-  say("Current:  {current}")
-  say("Proposed: {proposed}")
-  for note in notes { say("  note: {note}") }
-  for problem in verdict.problems() { say("  problem: {problem.message()}") }
-
+  show(current, proposed, notes, verdict)
   if verdict is :refused(_) {
     ask("This line can't be written.", [:revise, :no])
   } else if proposed == current {
@@ -102,6 +98,37 @@ fn present(current: Str, proposed: Str, notes: [Text], verdict: Verdict) -> Answ
   } else {
     ask("Replace the entry?", [:yes, :revise, :no])
   }
+}
+
+// Shows one of several entries, and returns the verdict on the line that's proposed for it.
+pub fn show_entry(schema: Schema, requested: Amendments, name: Str, current: Str) -> Verdict {
+  // The whole line is printed, and it's the one that comes from the entry and the options.
+  claim if succeeds and result is :approved(approved) {
+    approved.text == aliases.rewrite(schema, requested.apply(schema, current).text).text
+      and approval.is_allowed(schema, approved.text)
+      and any say(line) returned _ { line == "Proposed: {approved.text}" }
+  }
+
+  draft = requested.apply(schema, current)
+  proposal = aliases.rewrite(schema, draft.text)
+  verdict = approval.judge(schema, proposal.text)
+  say("Entry:    {name}")
+  show(current, proposal.text, notes_on(draft, proposal), verdict)
+  say("")
+  verdict
+}
+
+pub fn confirm_several(to_replace: Size, total: Size) -> Bool {
+  claim if succeeds and result { last ask returned :yes }
+
+  ask("Replace {to_replace} of {total} entries?", [:yes, :no]) is :yes
+}
+
+fn show(current: Str, proposed: Str, notes: [Text], verdict: Verdict) {
+  say("Current:  {current}")
+  say("Proposed: {proposed}")
+  for note in notes { say("  note: {note}") }
+  for problem in verdict.problems() { say("  problem: {problem.message()}") }
 }
 
 spec fn means_yes(line: [u8]) -> Bool {

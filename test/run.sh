@@ -52,6 +52,22 @@ echo y | expect_exit 0 "$PROGRAM" rewrite entry --schema schema --backups .
 cmp entry boot/linux
 cmp entry.1.bak var/backups/linux.1.bak
 
+# Two entries can't be one file through a symbolic link. Two hard links are each replaced.
+mkdir entries
+printf 'cmdline: ro\n' > entries/a
+ln -s a entries/b
+echo y | expect_exit 2 "$PROGRAM" rewrite entries/* --schema schema --backups b --set loglevel=7
+expect_text err 'entries/a and entries/b are one file'
+test ! -s out
+ln -f entries/a entries/b
+ln -s ../boot/other entries/c
+echo y | expect_exit 0 "$PROGRAM" rewrite entries/* --schema schema --backups b --set loglevel=7
+printf 'cmdline: ro loglevel=7\n' | cmp - entries/a
+cmp entries/a entries/b
+expect_text boot/other 'cmdline: ro loglevel=7'
+test -L entries/c
+test "$(echo b/*)" = 'b/a.1.bak b/b.1.bak b/c.1.bak'
+
 expect_exit 2 "$PROGRAM" check missing --schema schema
 expect_text err 'no such file or folder'
 
