@@ -63,9 +63,9 @@ Rules 2, 3 and 9 are about the kernel's parameters, which come before any `--`.
 - If the editor fails, the proposed line stays as it was, and anything it saved is kept in a file
   that the review names.
 - An entry that needs no change is synced, but isn't written or backed up. Among several, it's
-  synced as it's shown, whatever becomes of the others. If that fails they still go ahead, and the
-  exit code is 4. Otherwise standard error doesn't mention it, and a change to it during the review
-  stops nothing.
+  synced as it's shown, whatever becomes of the others. If that fails they still go ahead, and a
+  run that would have exited with 0 exits with 4. Standard error only mentions such an entry if its
+  sync fails, and a change to it during the review stops nothing.
 - Two hard links to one file count as two entries, and each is replaced.
 - When a failure stops several entries, standard error gives the reason for the one that met it, and
   says of the others that they are or weren't replaced. A backup folder that can't be used counts

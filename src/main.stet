@@ -231,11 +231,12 @@ fn rewrite_several(
     review.say("No entry needs a change.")
     return sync_code
   } else if review.confirm_several(replacements.size, targets.size) {
-    return max(sync_code, save(replacements, backups))
+    save_code = save(replacements, backups)
+    return if save_code == 0 { sync_code } else { save_code }
   }
 
   for path in unfinished { tell("{path} wasn't replaced") }
-  max(sync_code, 1)
+  1
 }
 
 // Returns the exit code.

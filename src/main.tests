@@ -759,3 +759,131 @@ test "two entries can't have the same file name" with scenarios {
       )
   })
 }
+
+fn is_replaced_at(at: Size) -> Bool { read_file(entry_paths[at]) != entry_with(old_lines[at]) }
+
+test "whatever fails, every backup comes first, and a second run finishes" with scenarios {
+  with_entries(old_lines, () => {
+    outcome = simulate(() => run_command(rewrite_three, input: "y\n"))
+    if each(false, true) { power_loss() }
+
+    for at, path in entry_paths {
+      if is_replaced_at(at) { expect read_file(path) == entry_with(new_lines[at]) }
+    }
+
+    if is_replaced_at(2) { expect is_replaced_at(0) }
+    if is_replaced_at(0) {
+      expect read_file("b/a.1.bak") == entry_with(old_lines[0])
+      expect read_file("b/c.1.bak") == entry_with(old_lines[2])
+    }
+
+    if outcome.exit_code == 0 { expect has_lines(new_lines) }
+    if outcome.exit_code is 1..=3 { expect has_lines(old_lines) }
+
+    expect run_command(rewrite_three, input: "y\n").exit_code == 0
+    power_loss()
+    expect has_lines(new_lines) and read_file("b/b.1.bak") is none
+    expect (read_file("b/a.2.bak") else read_file("b/a.1.bak")) == entry_with(old_lines[0])
+    expect (read_file("b/c.2.bak") else read_file("b/c.1.bak")) == entry_with(old_lines[2])
+  })
+}
+
+test "the exit code and standard error say what became of each entry" with scenarios {
+  // The disk has room for only the first few of these files. They're two backups and an entry.
+  sizes = [old_lines[0], old_lines[2], new_lines[0]].map(line => entry_with(line).size)
+  unsaved = "wasn't replaced"
+  full = "the disk is full"
+  (saves, exit_code, of_a, of_c) = each(
+    (0, 3, "{unsaved}, since its backup failed: b/a.1.bak: {full}", "{unsaved}"),
+    (1, 3, "{unsaved}", "{unsaved}, since its backup failed: b/c.1.bak: {full}"),
+    (2, 3, "{unsaved}: entries/a: {full}", "{unsaved}"),
+    (3, 4, "is replaced, and its backup is b/a.1.bak", "{unsaved}: entries/c: {full}"),
+  )
+
+  with_entries(old_lines, () => {
+    scenarios.main_host().edit_disk(disk => { disk.free_bytes = sizes[..saves].sum() })
+    outcome = run_command(rewrite_three, input: "y\n")
+    expect outcome.exit_code == exit_code
+    expect outcome.stderr == "bootparams: entries/a {of_a}\nbootparams: entries/c {of_c}\n"
+    expect is_replaced_at(0) == (exit_code == 4) and not is_replaced_at(2)
+  })
+}
+
+test "a second run syncs the entry that the first left in doubt, and replaces the rest"
+    with scenarios {
+  syncs = each(0..=21)
+  with_entries(old_lines, () => {
+    scenarios.main_host().edit_disk(disk => { disk.syncs_before_failure = syncs })
+    outcome = run_command(rewrite_three, input: "y\n")
+    is_in_doubt = outcome.stderr.contains("may or may not be replaced")
+    if syncs == 21 {
+      expect outcome.exit_code == 0  // So no sync was left out.
+    } else {
+      expect outcome.exit_code == if is_in_doubt or is_replaced_at(0) { 4 } else { 3 }
+    }
+
+    scenarios.main_host().edit_disk(disk => { disk.syncs_before_failure = none })
+    expect run_command(rewrite_three, input: "y\n").exit_code == 0
+    power_loss()
+    expect has_lines(new_lines)
+  })
+}
+
+test "an entry among several that can't be synced is never called safe" with scenarios {
+  lines = each(old_lines, new_lines)
+  with_entries(lines, () => {
+    scenarios.main_host().edit_disk(disk => { disk.failing_syncs = 1 })
+    outcome = run_command(rewrite_three, input: "y\n")
+    expect outcome.exit_code == 4 and outcome.stderr.contains("may not be safely on the disk")
+    expect has_lines(new_lines)
+  })
+}
+
+test "a change during the review stops them all, if it's to an entry that would be replaced"
+    with scenarios {
+  changed = each(0..3)
+  with_entries(old_lines, () => {
+    process = start_command(rewrite_three)
+    scenarios.wait_for(1m, () => process.stdout().contains("Replace 2 of 3 entries?"))
+    write_file(entry_paths[changed], entry_with("rw"))
+    process.type_text("y\n")
+    expect process.wait_for_exit(1m) == if changed == 1 { 0 } else { 3 }
+
+    var expected = if changed == 1 { new_lines } else { old_lines }
+    expected[changed] = "rw"
+    expect has_lines(expected)
+  })
+}
+
+test "a change to the last entry during the backups stops them all" with scenarios {
+  with_entries(old_lines, () => {
+    operation = each(1..=160)
+    (outcome, is_changed) = sim.pause_at_file_operation(
+      operation,
+      1m,
+      () => run_command(rewrite_three, input: "y\n"),
+      _ => {
+        is_backing_up = read_file("b/a.1.bak") is not none and read_file("b/c.1.bak") is none
+        if is_backing_up { write_file("entries/c", entry_with("rw")) }
+        is_backing_up
+      },
+    )
+
+    if operation == 160 { expect is_changed is none }  // So no operation was left out.
+    if is_changed == true {
+      expect outcome.exit_code == 3 and has_lines([old_lines[0], old_lines[1], "rw"])
+    }
+  })
+}
+
+test "two commands on several entries act as if one ran after the other" with scenarios {
+  with_entries(old_lines, () => {
+    check_concurrent(
+      rewrite_three,
+      "rewrite entries/c entries/a --schema s --backups b --set rw",
+      busy: ["changed during the review"],
+      first_input: "y\n",
+      second_input: "y\n",
+    )
+  })
+}
