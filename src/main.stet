@@ -14,7 +14,8 @@ import ./store { Replacement }
 // An entry is only given a line that was confirmed, in a review of that entry's own line.
 claim before store.replace_lines(replacements, _) {
   every replacement in replacements {
-    is_confirmed_alone(replacement) or is_confirmed_among_several(replacement)
+    is_confirmed_alone(replacement)
+      or (is_shown_among_several(replacement) and last review.confirm_several returned true)
   }
 }
 
@@ -24,11 +25,10 @@ spec fn is_confirmed_alone(replacement: Replacement) -> Bool {
     and reviewed == replacement.entry.line
 }
 
-spec fn is_confirmed_among_several(replacement: Replacement) -> Bool {
-  last review.confirm_several returned true
-    and any review.show_entry(current: reviewed) returned :approved(shown) {
-      shown == replacement.line and reviewed == replacement.entry.line
-    }
+spec fn is_shown_among_several(replacement: Replacement) -> Bool {
+  any review.show_entry(current: reviewed) returned :approved(shown) {
+    shown == replacement.line and reviewed == replacement.entry.line
+  }
 }
 
 // The question comes after all of the entries, and only if none has a problem.
@@ -44,12 +44,12 @@ claim before store.replace_lines(replacements, _) {
 
 // What's backed up, and kept around the new line, is all that was read from that entry.
 claim before store.replace_lines(replacements, _) {
-  every replacement in replacements {
-    original = replacement.entry
-    any io.read(source, _) returned contents {
-      source == replacement.path
-        and contents == original.before + original.line.bytes + original.after
-    }
+  every replacement in replacements { is_read_from(replacement.path, replacement.entry) }
+}
+
+spec fn is_read_from(path: Path, original: Entry) -> Bool {
+  any io.read(source, _) returned contents {
+    source == path and contents == original.before + original.line.bytes + original.after
   }
 }
 
@@ -144,6 +144,8 @@ data Target { path: Path, entry: Entry }
 fn load_targets(paths: [Path], requested: Amendments) -> List<Target> {
   var targets = List<Target>()
   for path in paths {
+    invariant every target in targets { is_read_from(target.path, target.entry) }
+
     found = load_entry(path)
 
     // Without options, the review shows this as a problem, which an edit can mend.
@@ -212,6 +214,12 @@ fn rewrite_several(
   var replacements = List<Replacement>(), unfinished = List<Path>()
   var has_problem = false, sync_code: u8 = 0
   for target in targets {
+    invariant every replacement in replacements {
+      is_shown_among_several(replacement) and any source in targets {
+        source.path == replacement.path and source.entry == replacement.entry
+      }
+    }
+
     match review.show_entry(site_schema, requested, target.path.display(), target.entry.line) {
       :approved(line) if line.text == target.entry.line => {
         sync_code = max(sync_code, sync_unchanged(target.path))
