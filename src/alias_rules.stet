@@ -1,12 +1,12 @@
 // What a rewrite may do to a line, and what it must never do to the settings on it.
 part of aliases
 
-spec fn is_alias(schema: Schema, parameter: Parameter) -> Bool {
+pub spec fn is_alias(schema: Schema, parameter: Parameter) -> Bool {
   schema.find(parameter.name()) is some(:alias(_))
 }
 
 // What a parameter sets, under whichever name it's written.
-spec fn setting_of(schema: Schema, parameter: Parameter) -> [u8] {
+pub spec fn setting_of(schema: Schema, parameter: Parameter) -> [u8] {
   if schema.find(parameter.name()) is some(:alias(name)) {
     key_of(name).bytes
   } else {

@@ -1,9 +1,14 @@
 // Applies the administrator's `--set` and `--remove` options to a line. Nothing here is trusted to
 // make a valid line, since the approval module parses and checks the result afresh.
 import system
+import ./aliases
 import ./approval
-import ./command_line { CommandLine, Parameter }
+import ./command_line {
+  CommandLine, Parameter, are_separate_words, is_one_word, stops_the_kernel, value_in,
+}
 import ./schema { Schema }
+
+part amendment_rules, proofs/amendments
 
 // With no value, it's of every parameter that has the name.
 data Removal { name: Text, value: Text? }
@@ -12,12 +17,17 @@ pub type Amendments {
   sets: List<Parameter>,  // in the options' order, each with one space before it
   removals: Set<Removal>,
 }
+  claim are_new_parameters(@sets)
 
 // An option can't be used, for this reason.
 pub data OptionError { message: Text }
 
 // Every name in this module is such a key, so names can be compared.
-fn name_of(schema: Schema, parameter: Parameter) -> Text { schema.current_key(parameter.name()) }
+fn name_of(schema: Schema, parameter: Parameter) -> Text {
+  claim result.bytes == setting_in(schema, parameter.spelling)
+
+  schema.current_key(parameter.name())
+}
 
 // The arguments are as the command line gave them.
 pub fn parse(schema: Schema, set_arguments: [Text], remove_arguments: [Text]) -> Amendments {
@@ -47,6 +57,10 @@ fn parameter_to_set(schema: Schema, argument: Str) -> Parameter {
 }
 
 fn parameter_in(option: Str, argument: Str) -> Parameter {
+  claim if succeeds {
+    result.spelling.bytes == system.raw_name_bytes(argument) and is_kernel_word(result.spelling)
+  }
+
   // Bytes that aren't UTF-8 arrive as escapes, which would otherwise pass for characters.
   text = system.raw_name_bytes(argument).into_text()
     else fail OptionError { message: "{option} {argument} isn't UTF-8" }
@@ -72,13 +86,42 @@ pub data Amended {
 
 // A line that can't be parsed is left as it is.
 pub fn Amendments.apply(self, schema: Schema, text: Str) -> Amended {
+  claim if command_line.parse(text) succeeds { command_line.is_well_formed(result.text.bytes) }
+
+  // Each name gets just what was asked for, and the other parameters and init's are as they were.
+  claim if command_line.parse(text) returns before
+      and command_line.parse(result.text) returns after {
+    new_words = words_in(after.kernel_parameters())
+    @has_sets(schema, new_words)
+      and @keeps_others(schema, words_in(before.kernel_parameters()), new_words)
+      and words_in(after.parameters[after.kernel_count()..])
+        == words_in(before.parameters[before.kernel_count()..])
+  }
+
+  // A line that's already as they ask keeps every byte.
+  claim if command_line.parse(text) returns line {
+    if @is_met_by(schema, words_in(line.kernel_parameters())) { result.text == text }
+  }
+
   if @is_empty() { return Amended { text } }
   line = command_line.parse(text) catch _ { return Amended { text } }
   plans = plans_for(schema, @sets, line.kernel_parameters())
   (kept, removed) = @apply_in_place(schema, plans, line.kernel_parameters())
-  appended = @sets.filter(set => plans.get(name_of(schema, set)) is some(:append))
-  added = @sets.filter(set => plans.get(name_of(schema, set)) is not some(:leave))
-  Amended { text: with_kernel_parameters(line, kept, appended).print(), removed, added }
+  var appended = List<Parameter>(), added = List<Parameter>()
+  for at, set in @sets {
+    invariant appended == @sets[..at].filter(done => is_appended(schema, plans, done))
+
+    name = name_of(schema, set)
+    prove (plans.get(name) is some(:append)) == is_appended(schema, plans, set)
+    if plans.get(name) is some(:append) { appended.push(set) }
+    if plans.get(name) is not some(:leave) { added.push(set) }
+  }
+
+  proof appending_finishes(self, schema, line.kernel_parameters(), plans, words_in(kept), appended)
+  new_line = with_kernel_parameters(line, kept, appended)
+  new_text = new_line.print()
+  proof command_line.parsing_undoes_printing(new_line, new_text)
+  Amended { text: new_text, removed, added }
 }
 
 // What to do about a name that's set.
@@ -88,9 +131,22 @@ type Plan =
   | replace(last: Size, replacements: List<Parameter>)
 
 fn plans_for(schema: Schema, sets: [Parameter], original: [Parameter]) -> Map<Text, Plan> {
-  asked = sets.group_by(set => name_of(schema, set))
+  proved require are_new_parameters(sets)
+
+  claim are_plans_for(schema, sets, original, result)
+
+  asked = grouped_by_name(schema, sets)
   var found = Map<Text, List<Text>>(), lasts = Map<Text, Size>()
   for at, parameter in original {
+    invariant every key, _ in asked {
+      (found.get(key) else []) == named(schema, words_in(original[..at]), key.bytes)
+        and lasts.has(key) == found.has(key)
+    }
+
+    invariant every key, last in lasts {
+      last < at and setting_in(schema, original[last].spelling) == key.bytes
+    }
+
     name = name_of(schema, parameter)
     if asked.has(name) {
       found.get_or_insert(name, []).push(parameter.spelling)
@@ -100,6 +156,9 @@ fn plans_for(schema: Schema, sets: [Parameter], original: [Parameter]) -> Map<Te
 
   var plans = Map<Text, Plan>()
   for name, wanted in asked {
+    invariant every key: Text { plans.has(key) == (asked.has(key) and not _rest.has(key)) }
+    invariant every key, plan in plans { is_plan_for(schema, sets, original, key.bytes, plan) }
+
     plans[name] = match lasts.get(name) {
       none => :append
       some(_) if found.get(name) == wanted.map(set => set.spelling) => :leave
@@ -110,6 +169,22 @@ fn plans_for(schema: Schema, sets: [Parameter], original: [Parameter]) -> Map<Te
   plans
 }
 
+fn grouped_by_name(schema: Schema, sets: [Parameter]) -> Map<Text, List<Parameter>> {
+  proved require are_new_parameters(sets)
+
+  claim are_groups_of(schema, sets, result)
+
+  var groups = Map<Text, List<Parameter>>()
+  for at, set in sets {
+    invariant are_groups_of(schema, sets[..at], groups)
+
+    prove words_in(sets[..at + 1]) == words_in(sets[..at]) + [set.spelling]
+    groups.get_or_insert(name_of(schema, set), []).push(set)
+  }
+
+  groups
+}
+
 // Returns what then stands in the place of the kernel's parameters, and what was taken out.
 fn Amendments.apply_in_place(
   self,
@@ -117,17 +192,62 @@ fn Amendments.apply_in_place(
   plans: Map<Text, Plan>,
   original: [Parameter],
 ) -> (List<Parameter>, List<Parameter>) {
+  proved require are_kernel_parameters(original), are_plans_for(schema, @sets, original, plans)
+
+  claim are_kernel_parameters(result.0) and (original.size > 0 or result.0.is_empty())
+  claim @keeps_others(schema, words_in(original), words_in(result.0))
+  claim every name, plan in plans {
+    named(schema, words_in(result.0), name.bytes)
+      == if plan is :append { [] } else { named(schema, words_in(@sets), name.bytes) }
+  }
+
+  claim if @is_met_by(schema, words_in(original)) { result.0 == original }
+
   var kept = List<Parameter>(), removed = List<Parameter>()
   for at, parameter in original {
+    invariant are_kernel_parameters(kept) and (at > 0 or kept.is_empty())
+    invariant @keeps_others(schema, words_in(original[..at]), words_in(kept))
+    invariant every key, plan in plans {
+      named(schema, words_in(kept), key.bytes) == match plan {
+        :replace(last, replacements) => if last < at { words_in(replacements) } else { [] }
+        else => named(schema, words_in(original[..at]), key.bytes)
+      }
+    }
+
+    invariant if @is_met_by(schema, words_in(original)) { kept == original[..at] }
+
+    spec earlier = kept
     name = name_of(schema, parameter)
     if plans.get(name) is some(:replace(last, replacements)) {
       removed.push(parameter)
-      if at == last { kept.append(with_first_gap(replacements, parameter.gap)) }
-    } else if @removes(name, parameter.value()) {
+      if at == last {
+        placed = with_first_gap(replacements, parameter.gap)
+        proof stays_separate(kept, placed)
+        kept.append(placed)
+      }
+    } else if not plans.has(name) and @removes(name, parameter.value()) {
       removed.push(parameter)
     } else {
       kept.push(parameter)
     }
+
+    spec new = words_in(kept[earlier.size..])
+    prove words_in(kept) == words_in(earlier) + new
+    prove words_in(original[..at + 1]) == words_in(original[..at]) + [parameter.spelling]
+    prove new == match plans.get(name) {
+      some(:replace(last, replacements)) => if at == last { words_in(replacements) } else { [] }
+      some(_) => [parameter.spelling]
+      none => if @is_removed(schema, parameter.spelling) { [] } else { [parameter.spelling] }
+    }
+
+    proof one_more(
+      self,
+      schema,
+      words_in(original[..at]),
+      words_in(earlier),
+      parameter.spelling,
+      new,
+    )
   }
 
   (kept, removed)
@@ -138,6 +258,16 @@ fn with_kernel_parameters(
   kept: [Parameter],
   appended: [Parameter],
 ) -> CommandLine {
+  proved require are_separate_words(line.parameters), command_line.are_blanks(line.ending.bytes)
+  proved require are_kernel_parameters(kept), are_new_parameters(appended)
+  proved require line.kernel_count() > 0 or kept.is_empty()
+
+  claim are_separate_words(result.parameters) and command_line.are_blanks(result.ending.bytes)
+  claim words_in(result.kernel_parameters()) == words_in(kept) + words_in(appended)
+  claim words_in(result.parameters[result.kernel_count()..])
+    == words_in(line.parameters[line.kernel_count()..])
+  claim if kept == line.kernel_parameters() and appended.is_empty() { result == line }
+
   var for_init = copy line.parameters[line.kernel_count()..], ending = copy line.ending
 
   // Those that were removed from the start of the line take the blanks after them.
@@ -151,6 +281,12 @@ fn with_kernel_parameters(
 }
 
 fn with_first_gap(take parameters: List<Parameter>, gap: Str) -> List<Parameter> {
+  claim words_in(result) == words_in(old parameters)
+  claim result.size == (old parameters).size and every at, parameter in result {
+    parameter.spelling == (old parameters)[at].spelling
+      and parameter.gap == if at == 0 { gap } else { (old parameters)[at].gap }
+  }
+
   if not parameters.is_empty() { parameters[0].gap = gap }
   parameters
 }

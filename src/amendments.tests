@@ -1,5 +1,3 @@
-import ./aliases
-
 const site = """
   ro flag
   quiet flag
