@@ -56,7 +56,7 @@ spec fn is_redundant(schema: Schema, parameters: [Parameter], at: Int) -> Bool {
 }
 
 // `after` has the parameters of `before` that aren't redundant, each once and in order.
-spec fn is_rewrite(
+pub spec fn is_rewrite(
   schema: Schema,
   before: [Parameter],
   after: [Parameter],

@@ -43,3 +43,44 @@ spec fn Amendments.is_met_by(self, schema: Schema, words: [Text]) -> Bool {
   @has_sets(schema, words)
     and every word in words { @is_set(schema, word) or not @is_removed(schema, word) }
 }
+
+// Replacing aliases undoes nothing that the options did, and brings back nothing that they removed.
+// So once a line has been written, the same command proposes that same line.
+pub proof fn a_second_run_changes_nothing(
+  schema: Schema,
+  requested: Amendments,
+  text: Str,
+  amended: Str,
+  proposed: Str,
+) {
+  // `parse` claims this of its result.
+  require every set in requested.sets { not aliases.is_alias(schema, set) }
+
+  // These are the first run's steps, in which each line is parsed.
+  require requested.apply(schema, text).text == amended
+  require aliases.rewrite(schema, amended).text == proposed
+  require command_line.parse(text) returns _, command_line.parse(amended) returns _
+
+  claim if command_line.parse(proposed) returns line {
+    requested.is_met_by(schema, words_in(line.kernel_parameters()))
+  }
+
+  claim if command_line.parse(proposed) returns _ and approval.is_allowed(schema, proposed) {
+    aliases.rewrite(schema, requested.apply(schema, proposed).text).text == proposed
+  }
+
+  if command_line.parse(text) returns old_line
+      and command_line.parse(amended) returns before
+      and command_line.parse(proposed) returns after {
+    new_words = words_in(before.kernel_parameters())
+    is_met_once_applied(requested, schema, words_in(old_line.kernel_parameters()), new_words)
+    origins = aliases.rewrite(schema, amended).origins
+    aliases_keep_it_met(
+      requested,
+      schema,
+      before.kernel_parameters(),
+      after.kernel_parameters(),
+      origins,
+    )
+  }
+}

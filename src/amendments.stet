@@ -31,6 +31,14 @@ fn name_of(schema: Schema, parameter: Parameter) -> Text {
 
 // The arguments are as the command line gave them.
 pub fn parse(schema: Schema, set_arguments: [Text], remove_arguments: [Text]) -> Amendments {
+  // Each `--set` is kept as it was typed, in order, and none is an old name.
+  claim if succeeds {
+    result.sets.size == set_arguments.size and every at, set in result.sets {
+      set.spelling.bytes == system.raw_name_bytes(set_arguments[at])
+        and not aliases.is_alias(schema, set)
+    }
+  }
+
   sets = set_arguments.map(argument => parameter_to_set(schema, argument))
   set_names = Set.of(sets.map(parameter => name_of(schema, parameter)))
   var removals = Set<Removal>()
@@ -48,11 +56,19 @@ pub fn parse(schema: Schema, set_arguments: [Text], remove_arguments: [Text]) ->
 }
 
 fn parameter_to_set(schema: Schema, argument: Str) -> Parameter {
+  claim if succeeds {
+    result.spelling.bytes == system.raw_name_bytes(argument)
+      and are_new_parameters([result])
+      and not aliases.is_alias(schema, result)
+  }
+
   spelling = parameter_in("--set", argument).spelling
   if approval.judge(schema, spelling) is :refused(problems) {
     fail OptionError { message: "--set {argument}: {problems[0].message()}" }
   }
 
+  spec alone = CommandLine { parameters: [Parameter { gap: "", spelling }], ending: "" }
+  proof command_line.parsing_undoes_printing(alone, spelling)
   Parameter { gap: " ", spelling }
 }
 
@@ -86,6 +102,7 @@ pub data Amended {
 
 // A line that can't be parsed is left as it is.
 pub fn Amendments.apply(self, schema: Schema, text: Str) -> Amended {
+  claim if command_line.parse(text) fails { result.text == text }
   claim if command_line.parse(text) succeeds { command_line.is_well_formed(result.text.bytes) }
 
   // Each name gets just what was asked for, and the other parameters and init's are as they were.

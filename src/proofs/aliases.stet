@@ -52,7 +52,12 @@ proof fn renaming_keeps_the_rest(word: [u8], name: [u8]) {
   }
 }
 
-proof fn means_the_same(schema: Schema, parameters: [Parameter], own: Parameter, new: Parameter) {
+pub proof fn means_the_same(
+  schema: Schema,
+  parameters: [Parameter],
+  own: Parameter,
+  new: Parameter,
+) {
   require is_one_word(own.spelling.bytes), not stops_the_kernel(own.spelling.bytes)
   require new.spelling.bytes == new_spelling(schema, parameters, own)
 

@@ -145,3 +145,92 @@ proof fn appending_finishes(
   prove every word in words_in(appended) { requested.is_set(schema, word) }
   prove words_in(appended).filter(word => not requested.is_set(schema, word)).is_empty()
 }
+
+proof fn is_met_once_applied(requested: Amendments, schema: Schema, before: [Text], after: [Text]) {
+  require requested.has_sets(schema, after), requested.keeps_others(schema, before, after)
+
+  claim requested.is_met_by(schema, after)
+
+  prove every word in after {
+    requested.is_set(schema, word)
+      or after.filter(other => not requested.is_set(schema, other)).has(word)
+  }
+}
+
+proof fn aliases_keep_it_met(
+  requested: Amendments,
+  schema: Schema,
+  before: [Parameter],
+  after: [Parameter],
+  origins: [Size],
+) {
+  require are_kernel_parameters(before), aliases.is_rewrite(schema, before, after, origins)
+  require every set in requested.sets { not aliases.is_alias(schema, set) }
+  require requested.is_met_by(schema, words_in(before))
+
+  claim requested.is_met_by(schema, words_in(after))
+
+  prove every k, new in after {
+    setting_in(schema, new.spelling) == setting_in(schema, before[origins[k]].spelling)
+      and value_in(new.spelling.bytes) == value_in(before[origins[k]].spelling.bytes)
+  } by {
+    aliases.means_the_same(schema, before, before[origins[k]], new)
+  }
+
+  prove every set in requested.sets {
+    named(schema, words_in(after), setting_in(schema, set.spelling))
+      == named(schema, words_in(before), setting_in(schema, set.spelling))
+  } by {
+    name = setting_in(schema, set.spelling)
+    prove every own in before {
+      if setting_in(schema, own.spelling) == name { not aliases.is_alias(schema, own) }
+    } by {
+      prove if setting_in(schema, own.spelling) == name {
+        named(schema, words_in(before), name).has(own.spelling)
+      }
+
+      prove if setting_in(schema, own.spelling) == name {
+        words_in(requested.sets).has(own.spelling)
+      }
+    }
+
+    selection_keeps(schema, words_in(before), words_in(after), origins, name)
+  }
+}
+
+// `after` comes from the words of `before` at `origins`, and those of one name are all unchanged.
+proof fn selection_keeps(
+  schema: Schema,
+  before: [Text],
+  after: [Text],
+  origins: [Size],
+  name: [u8],
+) {
+  require origins.size == after.size
+  require every k, origin in origins {
+    origin < before.size
+      and setting_in(schema, after[k]) == setting_in(schema, before[origin])
+      and (setting_in(schema, after[k]) != name or after[k] == before[origin])
+      and every earlier in 0..k { origins[earlier] < origin }
+  }
+
+  require every at, word in before { setting_in(schema, word) != name or origins.has(at) }
+  decreases before.size
+
+  claim named(schema, after, name) == named(schema, before, name)
+
+  if before.size > 0 {
+    rest = before.size - 1
+    if origins.last() == rest {
+      selection_keeps(
+        schema,
+        before[..rest],
+        after[..after.size - 1],
+        origins[..after.size - 1],
+        name,
+      )
+    } else {
+      selection_keeps(schema, before[..rest], after, origins, name)
+    }
+  }
+}
