@@ -6,12 +6,12 @@ set -eu
 count=100000
 limit=max_bytes=10000000
 
-# review LINE PROPOSED: checks what's proposed for the line, without waiting for minutes.
+# review LINE PROPOSED [OPTIONS]: checks what's proposed for the line, without waiting for minutes.
 review() {
   printf 'cmdline: %s\n' "$1" > entry
   code=0
-  timeout 20 "$PROGRAM" rewrite entry --schema schema --backups backups < /dev/null > out 2> err ||
-    code=$?
+  timeout 20 "$PROGRAM" rewrite entry --schema schema --backups backups ${3-} \
+    < /dev/null > out 2> err || code=$?
   [ "$code" = 1 ] || { echo "expected exit code 1, but got $code: $(head -c 40 entry)"; exit 1; }
   printf 'Proposed: %s\n' "$2" > expected
   sed -n 2p out | cmp - expected
@@ -34,3 +34,13 @@ for order in cat tac; do
     $order > schema
   review name0 "name$count"
 done
+
+# Many options meet many parameters, with a name each or all with one name.
+options() { seq 20000 | sed "s/.*/$1/" | paste -sd ' '; }
+printf 'new text\nold alias new\n%s\n' $limit > schema
+review "$(words old=\&)" "$(options new=\&)" "$(options --set=new=\&)"
+review "$(words old=\&)" "$(words new=\& | cut -d ' ' -f 20001-)" "$(options --remove=new=\&)"
+
+{ seq $count | sed 's/.*/new& text\nold& alias new&/'; echo $limit; } > schema
+review "$(words 'old&=1')" "$(options 'new&=2') $(words 'new&=1' | cut -d ' ' -f 20001-)" \
+  "$(options '--set=new&=2')"

@@ -26,3 +26,14 @@ grep '^cmdline:' entry | cmp - shown
 entry_with_names new | cmp - entry
 entry_with_names old | cmp - backups/entry.1.bak
 "$PROGRAM" check entry --schema schema
+
+# Far more entries than a machine has kernels are each backed up and replaced.
+mkdir many
+for number in $(seq 200); do echo "cmdline: old$number=1 new300=1" > "many/$number"; done
+echo y | "$PROGRAM" rewrite many/* --schema schema --backups backups --set new300=2 > out 2> err
+grep -q '^Replace 200 of 200 entries?' out
+for number in $(seq 200); do
+  echo "cmdline: new$number=1 new300=2" | cmp - "many/$number"
+  echo "cmdline: old$number=1 new300=1" | cmp - "backups/$number.1.bak"
+done
+"$PROGRAM" check many/* --schema schema
