@@ -143,7 +143,6 @@ proof fn appending_finishes(
   }
 
   prove every word in words_in(appended) { requested.is_set(schema, word) }
-  prove words_in(appended).filter(word => not requested.is_set(schema, word)).is_empty()
 }
 
 proof fn is_met_once_applied(requested: Amendments, schema: Schema, before: [Text], after: [Text]) {
