@@ -35,7 +35,7 @@ spec fn is_shown_among_several(replacement: Replacement) -> Bool {
 claim before review.show_entry { review.confirm_several never called }
 claim before review.confirm_several { review.show_entry never returned :refused(_) }
 
-// The schema allows that line.
+// The schema allows each line that an entry is given.
 claim before store.replace_lines(replacements, _) {
   last load_schema returned site_schema and every replacement in replacements {
     approval.is_allowed(site_schema, replacement.line.text)
@@ -211,9 +211,18 @@ fn rewrite_several(
   targets: [Target],
   backups: Path,
 ) -> u8 {
+  // A line with a problem is never called good.
+  claim if succeeds and result == 0 and review.confirm_several never called {
+    every target in targets { approval.is_allowed(site_schema, target.entry.line) }
+  }
+
   var replacements = List<Replacement>(), unfinished = List<Path>()
   var has_problem = false, sync_code: u8 = 0
-  for target in targets {
+  for at, target in targets {
+    invariant has_problem
+      or not replacements.is_empty()
+      or every done in targets[..at] { approval.is_allowed(site_schema, done.entry.line) }
+
     invariant every replacement in replacements {
       is_shown_among_several(replacement) and any source in targets {
         source.path == replacement.path and source.entry == replacement.entry
