@@ -35,6 +35,9 @@ spec fn is_shown_among_several(replacement: Replacement) -> Bool {
 claim before review.show_entry { review.confirm_several never called }
 claim before review.confirm_several { review.show_entry never returned :refused(_) }
 
+// A run saves all its entries together, so none is replaced before another's backup.
+claim before store.replace_lines { store.replace_lines never called }
+
 // The schema allows each line that an entry is given.
 claim before store.replace_lines(replacements, _) {
   last load_schema returned site_schema and every replacement in replacements {
