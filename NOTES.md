@@ -21,6 +21,8 @@ None.
 10. No entry is replaced until all that are to be replaced have synced backups.
 11. If I haven't edited, running the command again finishes what a failure or a crash left, and
     otherwise changes nothing.
+12. `undo` brings back only the command line. The rest of my entry stays as it is today.
+13. `undo` changes or deletes no backup.
 
 Rules 2, 3 and 9 are about the kernel's parameters, which come before any `--`.
 
@@ -71,8 +73,18 @@ Rules 2, 3 and 9 are about the kernel's parameters, which come before any `--`.
   says of the others that they are or weren't replaced. A backup folder that can't be used counts
   against the first. Backups that were already written are kept.
 - The folders above the entry and its backup are synced too, apart from any that you can't read.
-- The backup folder is made if it's missing. A backup has mode 0600, and is never overwritten or
-  deleted.
+- `rewrite` makes the backup folder if it's missing. A backup has mode 0600, and is never
+  overwritten or deleted.
+- `undo` backs an entry up too, by rule 4. Its backups are numbered on their own, as in
+  `a.1.undo.bak`, and it never takes a line from one. So a second `undo` neither redoes the rewrite
+  nor goes further back, by rule 11.
+- `undo` passes over a name that `rewrite` couldn't have given, such as `a.0.bak` or `a.07.bak`.
+- A backup's line that can't be parsed is a problem in the review, which an edit can mend. Today's
+  line needn't parse.
+- By rule 13, `undo` exits with 2 if an entry is itself a backup in that folder, or a symbolic link
+  to one.
+- `undo` waits for a run that's saving to the same backup folder, before it reads the entries. If
+  the folder can't be read, it exits with 2 and names the first entry.
 - A replaced entry keeps its mode. If it's a symbolic link, the file that it leads to is replaced.
 - A crash may leave a hidden file ending in `.saving~` beside the entry or the backup, until the
   next save of that file.
