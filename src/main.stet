@@ -7,7 +7,7 @@ import ./amendments { Amendments }
 import ./approval
 import ./command_line
 import ./entry { Entry }
-import ./review
+import ./review { Draft }
 import ./schema { Schema }
 import ./store { Replacement }
 
@@ -142,9 +142,9 @@ fn check(schema_path: Path, entry_paths: [Path]) -> u8 {
   exit_code
 }
 
-data Target { path: Path, entry: Entry }
+data Target { path: Path, entry: Entry, draft: Draft }
 
-fn load_targets(paths: [Path], requested: Amendments) -> List<Target> {
+fn load_targets(site_schema: Schema, paths: [Path], requested: Amendments) -> List<Target> {
   var targets = List<Target>()
   for path in paths {
     invariant every target in targets { is_read_from(target.path, target.entry) }
@@ -158,7 +158,9 @@ fn load_targets(paths: [Path], requested: Amendments) -> List<Target> {
       }
     }
 
-    targets.push(Target { path, entry: found })
+    amended = requested.apply(site_schema, found.line)
+    draft = Draft { text: amended.text, notes: amended.notes() }
+    targets.push(Target { path, entry: found, draft })
   }
 
   targets
@@ -190,17 +192,27 @@ fn rewrite(
   set: [Text],
   remove: [Text],
 ) -> u8 {
+  // Each review starts from the entry's line and the options.
+  claim before review.decide(_, draft, current) { is_amended(current, draft) }
+  claim before review.show_entry(_, draft, _, current) { is_amended(current, draft) }
+
   site_schema = load_schema(schema_path)
   requested = amendments.parse(site_schema, set, remove)
-  targets = load_targets(entry_paths, requested)
-  if targets is [target] { return rewrite_one(site_schema, requested, target, backups) }
+  targets = load_targets(site_schema, entry_paths, requested)
+  if targets is [target] { return rewrite_one(site_schema, target, backups) }
 
   check_distinct(entry_paths)
-  rewrite_several(site_schema, requested, targets, backups)
+  rewrite_several(site_schema, targets, backups)
 }
 
-fn rewrite_one(site_schema: Schema, requested: Amendments, target: Target, backups: Path) -> u8 {
-  match review.decide(site_schema, requested, target.entry.line) {
+spec fn is_amended(current: Str, draft: Draft) -> Bool {
+  last load_schema returned site_schema
+    and last amendments.parse returned requested
+    and draft.text == requested.apply(site_schema, current).text
+}
+
+fn rewrite_one(site_schema: Schema, target: Target, backups: Path) -> u8 {
+  match review.decide(site_schema, target.draft, target.entry.line) {
     :confirmed(line) =>
       save([Replacement { path: target.path, entry: target.entry, line }], backups)
     :needs_no_change => sync_unchanged(target.path)
@@ -208,12 +220,7 @@ fn rewrite_one(site_schema: Schema, requested: Amendments, target: Target, backu
   }
 }
 
-fn rewrite_several(
-  site_schema: Schema,
-  requested: Amendments,
-  targets: [Target],
-  backups: Path,
-) -> u8 {
+fn rewrite_several(site_schema: Schema, targets: [Target], backups: Path) -> u8 {
   // A line with a problem is never called good.
   claim if succeeds and result == 0 and review.confirm_several never called {
     every target in targets { approval.is_allowed(site_schema, target.entry.line) }
@@ -232,7 +239,7 @@ fn rewrite_several(
       }
     }
 
-    match review.show_entry(site_schema, requested, target.path.display(), target.entry.line) {
+    match review.show_entry(site_schema, target.draft, target.path.display(), target.entry.line) {
       :approved(line) if line.text == target.entry.line => {
         sync_code = max(sync_code, sync_unchanged(target.path))
         continue

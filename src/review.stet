@@ -3,10 +3,12 @@ import io
 import system
 import unix { Terminal }
 import ./aliases
-import ./amendments { Amended, Amendments }
 import ./approval { Approved, Verdict }
 import ./editor
 import ./schema { Schema }
+
+// A line whose aliases are yet to be replaced, and notes on where it came from.
+pub data Draft { text: Text, notes: List<Text> = [] }
 
 pub type Decision = confirmed(Approved) | needs_no_change | declined
 
@@ -20,7 +22,7 @@ fn Answer.letter(self) -> Str { @word[..1] }
 
 fn Answer.label(self) -> Text { "[{@letter()}]{@word[1..]}" }
 
-pub fn decide(schema: Schema, requested: Amendments, current: Str) -> Decision {
+pub fn decide(schema: Schema, first: Draft, current: Str) -> Decision {
   // The line is the one that was last shown, and the answer to that was yes.
   claim if succeeds and result is :confirmed(line) {
     last present(proposed: shown) returned :yes and shown == line.text
@@ -36,11 +38,11 @@ pub fn decide(schema: Schema, requested: Amendments, current: Str) -> Decision {
     last present(proposed: shown) returned :revise and shown == line
   }
 
-  // What's shown comes from the entry and the options at first, and then from each edit alone.
+  // What's shown comes from the first draft, and then from each edit alone.
   // After an edit that failed, it's what was shown before.
   claim before present(proposed: proposed) {
     if editor.edit_line never called {
-      proposed == aliases.rewrite(schema, requested.apply(schema, current).text).text
+      proposed == aliases.rewrite(schema, first.text).text
     } else if last editor.edit_line returned _ {
       last editor.edit_line returned edited and proposed == aliases.rewrite(schema, edited).text
     } else {
@@ -48,10 +50,10 @@ pub fn decide(schema: Schema, requested: Amendments, current: Str) -> Decision {
     }
   }
 
-  var draft = requested.apply(schema, current)
+  var draft = first
   loop {
     invariant if editor.edit_line never called {
-      draft.text == requested.apply(schema, current).text
+      draft.text == first.text
     } else if last editor.edit_line returned _ {
       last editor.edit_line returned edited and draft.text == edited
     } else {
@@ -65,7 +67,7 @@ pub fn decide(schema: Schema, requested: Amendments, current: Str) -> Decision {
       (:revise, _) => {
         problems = verdict.problems().map(problem => problem.message())
         _ = {
-          draft = Amended { text: editor.edit_line(proposal.text, problems) }
+          draft = Draft { text: editor.edit_line(proposal.text, problems) }
         } catch e {
           say("The line wasn't edited: {e.message}")
         }
@@ -78,8 +80,8 @@ pub fn decide(schema: Schema, requested: Amendments, current: Str) -> Decision {
   }
 }
 
-fn notes_on(draft: Amended, proposal: aliases.Rewrite) -> List<Text> {
-  draft.notes() + proposal.changes.map(change => change.message())
+fn notes_on(draft: Draft, proposal: aliases.Rewrite) -> List<Text> {
+  draft.notes + proposal.changes.map(change => change.message())
 }
 
 fn present(current: Str, proposed: Str, notes: [Text], verdict: Verdict) -> Answer {
@@ -101,15 +103,14 @@ fn present(current: Str, proposed: Str, notes: [Text], verdict: Verdict) -> Answ
 }
 
 // Shows one of several entries, and returns the verdict on the line that's proposed for it.
-pub fn show_entry(schema: Schema, requested: Amendments, name: Str, current: Str) -> Verdict {
-  // The whole line is printed, and it's the one that comes from the entry and the options.
+pub fn show_entry(schema: Schema, draft: Draft, name: Str, current: Str) -> Verdict {
+  // The whole line is printed, and it's the one that comes from the draft.
   claim if succeeds and result is :approved(approved) {
-    approved.text == aliases.rewrite(schema, requested.apply(schema, current).text).text
+    approved.text == aliases.rewrite(schema, draft.text).text
       and approval.is_allowed(schema, approved.text)
       and any say(line) returned _ { line == "Proposed: {approved.text}" }
   }
 
-  draft = requested.apply(schema, current)
   proposal = aliases.rewrite(schema, draft.text)
   verdict = approval.judge(schema, proposal.text)
   say("Entry:    {name}")
