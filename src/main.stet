@@ -277,7 +277,7 @@ fn sync_unchanged(path: Path) -> u8 {
 
 // Says what became of each entry, and returns the exit code.
 fn save(replacements: [Replacement], backups: Path) -> u8 {
-  backup_names = store.replace_lines(replacements, backups) catch stopped {
+  backup_names = store.replace_lines(replacements, backups, :rewrite) catch stopped {
     return report_stop(replacements, stopped)
   }
 

@@ -4,6 +4,7 @@ import file_changes { Snapshot }
 import io
 import system
 import ./approval { Approved }
+import ./backup_names { Maker }
 import ./entry { Entry }
 
 pub type SaveError =
@@ -24,7 +25,7 @@ pub data Stopped {
 fn Replacement.old_bytes(self) -> List<u8> { @entry.with_line(@entry.line) }
 
 // The entries need different file names. Returns the names of their backups.
-pub fn replace_lines(replacements: [Replacement], backups: Path) -> List<Text> {
+pub fn replace_lines(replacements: [Replacement], backups: Path, maker: Maker) -> List<Text> {
   // No entry is touched until every one has a backup of its own.
   claim before Snapshot.replace_if_unchanged {
     every replacement in replacements {
@@ -66,7 +67,7 @@ pub fn replace_lines(replacements: [Replacement], backups: Path) -> List<Text> {
   // Runs take turns, so that two don't choose the same name for their backups.
   _lock = lock_folder(backups) catch e { fail Stopped { at: 0, reason: :not_backed_up(e) } }
   check_unchanged(replacements, first: 0)
-  backup_names = back_up_all(replacements, backups)
+  saved = back_up_all(replacements, backups, maker)
   for at, replacement in replacements {
     sync_way_to(replacement.path) catch e { fail Stopped { at, reason: :not_replaced(e) } }
   }
@@ -79,15 +80,15 @@ pub fn replace_lines(replacements: [Replacement], backups: Path) -> List<Text> {
     original.replace_if_unchanged(replacement.path, new_bytes) catch e {
       reason: SaveError = match e.reason {
         :changed => :changed
-        :other => :in_doubt(e, backup_names[at])
+        :other => :in_doubt(e, saved[at])
         else => :not_replaced(e)
       }
 
-      fail Stopped { at, reason, backups_of_replaced: backup_names[..at] }
+      fail Stopped { at, reason, backups_of_replaced: saved[..at] }
     }
   }
 
-  backup_names
+  saved
 }
 
 fn check_unchanged(replacements: [Replacement], first: Size) {
@@ -123,7 +124,7 @@ fn lock_folder(folder: Path) -> io.Lock {
   io.lock(folder)
 }
 
-fn back_up_all(replacements: [Replacement], backups: Path) -> List<Text> {
+fn back_up_all(replacements: [Replacement], backups: Path, maker: Maker) -> List<Text> {
   taken = {
     sync_way_to(backups)
     io.list_names(backups)
@@ -133,7 +134,7 @@ fn back_up_all(replacements: [Replacement], backups: Path) -> List<Text> {
 
   var names = List<Text>()
   for at, replacement in replacements {
-    name = back_up(replacement.path, replacement.old_bytes(), backups, taken) catch e {
+    name = back_up(replacement.path, replacement.old_bytes(), backups, maker, taken) catch e {
       fail Stopped { at, reason: :not_backed_up(e) }
     }
 
@@ -144,22 +145,20 @@ fn back_up_all(replacements: [Replacement], backups: Path) -> List<Text> {
 }
 
 // A backup is private, since a command line can hold a password.
-fn back_up(path: Path, contents: [u8], backups: Path, taken: [Text]) -> Text {
+fn back_up(path: Path, contents: [u8], backups: Path, maker: Maker, taken: [Text]) -> Text {
   // `save_new_private` returns only once the file and its name are synced, and overwrites nothing.
   claim if succeeds {
     any io.save_new_private(_, copied, _) returned _ { copied == contents }
   }
 
-  file_name = path.name() else fail io.error(path, :invalid)
-  name = next_backup_name(system.decode_file_name(file_name.bytes), taken)
+  name = backup_names.next(file_name_of(path), maker, taken)
   backup: Path = "{backups}/{name}"
   io.save_new_private(backup, contents)
   backup.display()
 }
 
-// The newest backup has the highest number, even if older ones have been deleted.
-fn next_backup_name(entry_name: Str, taken: [Text]) -> Text {
-  prefix = "{entry_name}."
-  numbers = taken.filter_map(name => name.strip_prefix(prefix)?.strip_suffix(".bak")?.to_u64())
-  "{entry_name}.{i128(numbers.max() else 0) + 1}.bak"
+// This is how a listing would spell it.
+pub fn file_name_of(path: Path) -> Text {
+  file_name = path.name() else fail io.error(path, :invalid)
+  system.decode_file_name(file_name.bytes)
 }

@@ -22,7 +22,10 @@ fn quiet_for(path: Path, contents: Str = old_entry) -> Replacement {
 }
 
 fn add_quiet(path: Path = "boot/linux", backups: Path = "backups") -> Text {
-  saved = replace_lines([quiet_for(path)], backups) catch Stopped(stopped) { fail stopped.reason }
+  saved = replace_lines([quiet_for(path)], backups, :rewrite) catch Stopped(stopped) {
+    fail stopped.reason
+  }
+
   saved[0]
 }
 
@@ -188,8 +191,11 @@ test "an earlier backup is never overwritten" {
   expect has("backups/linux.9.bak", "earlier")
 }
 
-expect next_backup_name("a", ["a.10.bak", "a.2.bak", "a.1.50.bak", "ab.70.bak", "a.90"])
-  == "a.11.bak"
+test "an undo's backups are numbered apart from a rewrite's" {
+  Fs.files["backups/linux.9.bak"] = copy "earlier".bytes
+  expect replace_lines([quiet_for("boot/linux")], "backups", :undo) == ["backups/linux.1.undo.bak"]
+  expect has("backups/linux.1.undo.bak", old_entry) and has("backups/linux.9.bak", "earlier")
+}
 
 const names: List<Text> = ["a", "b", "c"]
 
@@ -206,7 +212,7 @@ fn replaced_names() -> List<Text> {
 
 test "every backup is written and synced before the first entry is touched" {
   Fs.files["backups/b.4.bak"] = []
-  expect replace_lines(three_entries(), "backups")
+  expect replace_lines(three_entries(), "backups", :rewrite)
     == ["backups/a.1.bak", "backups/b.5.bak", "backups/c.1.bak"]
   expect replaced_names() == names and has("backups/b.5.bak", old_bytes_of("b"))
 
@@ -222,7 +228,7 @@ test "if any entry's backup fails, none is replaced" {
   replacements = three_entries()
   at = each(0..3)
   Fs.free_bytes = at * old_bytes_of("a").size
-  expect replace_lines(replacements, "backups") fails Stopped {
+  expect replace_lines(replacements, "backups", :rewrite) fails Stopped {
     at: stop,
     reason: :not_backed_up(_),
     backups_of_replaced: [],
@@ -235,7 +241,7 @@ test "if any entry has changed or gone, none is replaced or backed up" {
   replacements = three_entries()
   at = each(0..3)
   if each(false, true) { io.remove("boot/{names[at]}") } else { io.save("boot/{names[at]}", "") }
-  expect replace_lines(replacements, "backups") fails Stopped {
+  expect replace_lines(replacements, "backups", :rewrite) fails Stopped {
     at: stop,
     reason: :changed,
     backups_of_replaced: [],
@@ -248,7 +254,7 @@ test "replacing stops at the first entry that can't be written" {
   replacements = three_entries()
   at = each(0..3)
   file_details.chmod("boot/{names[at]}", 0o444)
-  expect replace_lines(replacements, "backups") fails stopped
+  expect replace_lines(replacements, "backups", :rewrite) fails stopped
     and stopped.at == at
     and stopped.reason is :not_replaced(_)
     and stopped.backups_of_replaced == names[..at].map(name => "backups/{name}.1.bak")
