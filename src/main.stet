@@ -1,10 +1,12 @@
-// bootparams checks a boot entry's kernel command line against a schema, and rewrites it.
+// bootparams checks a boot entry's kernel command line against a schema, rewrites it, and undoes
+// a rewrite.
 import cli
 import io
 import system
 import user
 import ./amendments { Amendments }
 import ./approval
+import ./backup_names { Maker }
 import ./command_line
 import ./entry { Entry }
 import ./review { Draft }
@@ -68,6 +70,7 @@ claim never uses files except [
 type Command =
   | check(entries: Files, CheckOptions)      // list the problems, and change nothing
   | rewrite(entries: Files, RewriteOptions)  // propose lines, and replace the entries if you agree
+  | undo(entries: Files, UndoOptions)        // propose the lines from before the last rewrite
 
 type Files = List<cli.File> where it.size > 0
 
@@ -82,6 +85,11 @@ data RewriteOptions {
   remove: List<Text>,  // take out each parameter with this name, or just those with this value
 }
 
+data UndoOptions {
+  schema: cli.File,   // the parameters and values that are allowed
+  backups: cli.File,  // where rewrite kept its backups
+}
+
 Command is cli.Cli
 CheckOptions is cli.Cli { schema as "--schema FILE" }
 
@@ -91,6 +99,8 @@ RewriteOptions is cli.Cli {
   set as "--set PARAMETER",
   remove as "--remove NAME[=VALUE]"
 }
+
+UndoOptions is cli.Cli { schema as "--schema FILE", backups as "--backups FOLDER" }
 
 // A file's contents can't be used.
 type BadInput { message: Text }
@@ -199,10 +209,10 @@ fn rewrite(
   site_schema = load_schema(schema_path)
   requested = amendments.parse(site_schema, set, remove)
   targets = load_targets(site_schema, entry_paths, requested)
-  if targets is [target] { return rewrite_one(site_schema, target, backups) }
+  if targets is [target] { return rewrite_one(site_schema, target, backups, :rewrite) }
 
   check_distinct(entry_paths)
-  rewrite_several(site_schema, targets, backups)
+  rewrite_several(site_schema, targets, backups, :rewrite)
 }
 
 spec fn is_amended(current: Str, draft: Draft) -> Bool {
@@ -211,16 +221,43 @@ spec fn is_amended(current: Str, draft: Draft) -> Bool {
     and draft.text == requested.apply(site_schema, current).text
 }
 
-fn rewrite_one(site_schema: Schema, target: Target, backups: Path) -> u8 {
+fn undo(schema_path: Path, entry_paths: [Path], backups: Path) -> u8 {
+  site_schema = load_schema(schema_path)
+  targets = load_undo_targets(entry_paths, backups)
+  if targets is [target] { return rewrite_one(site_schema, target, backups, :undo) }
+  rewrite_several(site_schema, targets, backups, :undo)
+}
+
+fn load_undo_targets(paths: [Path], backups: Path) -> List<Target> {
+  entries = paths.map(path => load_entry(path))
+  check_distinct(paths)
+  names = io.list_names(backups) catch e {
+    fail BadInput { message: "{paths[0]} has no backup to go back to: {e.unquoted()}" }
+  }
+
+  last_rewrites = backup_names.last_rewrites(names)
+  var targets = List<Target>()
+  for at, path in paths {
+    name = last_rewrites.get(store.file_name_of(path))
+      else fail BadInput { message: "{path} has no backup that rewrite made in {backups}" }
+    backup: Path = "{backups}/{name}"
+    draft = Draft { text: load_entry(backup).line, notes: ["the line is taken from {backup}"] }
+    targets.push(Target { path, entry: entries[at], draft })
+  }
+
+  targets
+}
+
+fn rewrite_one(site_schema: Schema, target: Target, backups: Path, maker: Maker) -> u8 {
   match review.decide(site_schema, target.draft, target.entry.line) {
     :confirmed(line) =>
-      save([Replacement { path: target.path, entry: target.entry, line }], backups)
+      save([Replacement { path: target.path, entry: target.entry, line }], backups, maker)
     :needs_no_change => sync_unchanged(target.path)
     :declined => report(1, "{target.path} wasn't replaced")
   }
 }
 
-fn rewrite_several(site_schema: Schema, targets: [Target], backups: Path) -> u8 {
+fn rewrite_several(site_schema: Schema, targets: [Target], backups: Path, maker: Maker) -> u8 {
   // A line with a problem is never called good.
   claim if succeeds and result == 0 and review.confirm_several never called {
     every target in targets { approval.is_allowed(site_schema, target.entry.line) }
@@ -258,7 +295,7 @@ fn rewrite_several(site_schema: Schema, targets: [Target], backups: Path) -> u8 
     review.say("No entry needs a change.")
     return sync_code
   } else if review.confirm_several(replacements.size, targets.size) {
-    save_code = save(replacements, backups)
+    save_code = save(replacements, backups, maker)
     return if save_code == 0 { sync_code } else { save_code }
   }
 
@@ -276,12 +313,12 @@ fn sync_unchanged(path: Path) -> u8 {
 }
 
 // Says what became of each entry, and returns the exit code.
-fn save(replacements: [Replacement], backups: Path) -> u8 {
-  backup_names = store.replace_lines(replacements, backups, :rewrite) catch stopped {
+fn save(replacements: [Replacement], backups: Path, maker: Maker) -> u8 {
+  saved = store.replace_lines(replacements, backups, maker) catch stopped {
     return report_stop(replacements, stopped)
   }
 
-  for at, backup in backup_names { report_replaced(replacements[at].path, backup) }
+  for at, backup in saved { report_replaced(replacements[at].path, backup) }
   0
 }
 
@@ -336,6 +373,8 @@ fn main() -> u8 {
       options.set,
       options.remove,
     )
+    :undo(files, options) =>
+      undo(options.schema.path(), files.map(file => file.path()), options.backups.path())
   } catch failure {
     match failure {
       BadInput(e) => report(2, e.message)

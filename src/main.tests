@@ -523,7 +523,8 @@ test "check exits with the highest code, in whatever order the entries come" wit
 
 test "a command needs an entry" with scenarios {
   with_entries([], () => {
-    expect run_command(each("check --schema s", "rewrite --schema s --backups b")).exit_code == 2
+    command = each("check", "rewrite --backups b", "undo --backups b")
+    expect run_command("{command} --schema s").exit_code == 2
   })
 }
 
@@ -885,5 +886,186 @@ test "two commands on several entries act as if one ran after the other" with sc
       first_input: "y\n",
       second_input: "y\n",
     )
+  })
+}
+
+const undo_a = "undo entries/a --schema s --backups b"
+const undo_two = "undo entries/a entries/b --schema s --backups b"
+
+test "undo brings back just the line, from the entry's highest-numbered backup" with scenarios {
+  line = `root=/dev/sda2  ro quiet acpi_osi="Windows 2020" -- single`
+  today = "title: Linux\ninitrd: /initrd-2\ncmdline: root=/dev/sda2 ro loglevel=7\n"
+  backups: List<(Text, Text)> = [
+    ("b/a.2.bak", "title: Linux\ncmdline: root=/dev/sda1 rw\n"),
+    ("b/a.10.bak", "title: Linux\ninitrd: /initrd-1\ncmdline: {line}\n"),
+    ("b/a.1.50.bak", "title: Linux\ncmdline: root=/dev/sdb1\n"),
+    ("b/ab.70.bak", "title: Linux\ncmdline: root=/dev/sdc1\n"),
+  ]
+
+  with_entries([], () => {
+    write_file("entries/a", today)
+    for (path, contents) in backups { write_file(path, contents) }
+    expect run_command(undo_a, input: "y\n") == CommandResult {
+      stdout: "Current:  root=/dev/sda2 ro loglevel=7\n"
+        + "Proposed: {line}\n"
+        + "  note: the line is taken from b/a.10.bak\n"
+        + "Replace the entry? [y]es, [e]dit, [n]o: ",
+      stderr: "bootparams: entries/a is replaced, and its backup is b/a.1.undo.bak\n",
+    }
+
+    expect read_file("entries/a") == "title: Linux\ninitrd: /initrd-2\ncmdline: {line}\n"
+    expect read_file("b/a.1.undo.bak") == today
+    for (path, contents) in backups { expect read_file(path) == contents }
+    expect run_command(rewrite_a, input: "n\n") == CommandResult {
+      stdout: "Current:  {line}\nProposed: {line}\nThe entry needs no change. [e]dit, [n]o: ",
+    }
+  })
+}
+
+test "a rewrite of several entries is undone after one question" with scenarios {
+  with_entries(["root=/dev/sda2 ro quiet loglevel=4", "root=/dev/sda3 ramdisk=1 quiet"], () => {
+    command = "rewrite entries/a entries/b --schema s --backups b --remove quiet --set loglevel=7"
+    rewritten = run_command(command, input: "y\n")
+    expect rewritten.exit_code == 0 and rewritten.stderr.contains("b/b.1.bak")
+    expect rewritten.stdout
+      == """
+        Entry:    entries/a
+        Current:  root=/dev/sda2 ro quiet loglevel=4
+        Proposed: root=/dev/sda2 ro loglevel=7
+          note: quiet is removed
+          note: loglevel=4 is removed
+          note: loglevel=7 is added
+
+        Entry:    entries/b
+        Current:  root=/dev/sda3 ramdisk=1 quiet
+        Proposed: root=/dev/sda3 ramdisk_size=1 loglevel=7
+          note: quiet is removed
+          note: loglevel=7 is added
+          note: ramdisk is renamed to ramdisk_size
+        """
+        + "\n\nReplace 2 of 2 entries? [y]es, [n]o: "
+
+    expect run_command(undo_two, input: "y\n") == CommandResult {
+      stdout: """
+        Entry:    entries/a
+        Current:  root=/dev/sda2 ro loglevel=7
+        Proposed: root=/dev/sda2 ro quiet loglevel=4
+          note: the line is taken from b/a.1.bak
+
+        Entry:    entries/b
+        Current:  root=/dev/sda3 ramdisk_size=1 loglevel=7
+        Proposed: root=/dev/sda3 ramdisk_size=1 quiet
+          note: the line is taken from b/b.1.bak
+          note: ramdisk is renamed to ramdisk_size
+        """
+        + "\n\nReplace 2 of 2 entries? [y]es, [n]o: ",
+      stderr: "bootparams: entries/a is replaced, and its backup is b/a.1.undo.bak\n"
+        + "bootparams: entries/b is replaced, and its backup is b/b.1.undo.bak\n",
+    }
+
+    expect has_lines(["root=/dev/sda2 ro quiet loglevel=4", "root=/dev/sda3 ramdisk_size=1 quiet"])
+  })
+}
+
+test "an entry that has its backup's line, once that's renamed, needs no change" with scenarios {
+  with_entries(["ro ramdisk_size=1"], () => {
+    write_file("b/a.1.bak", entry_with("read_only ramdisk_size=1"))
+    expect run_command(undo_a, input: "n\n") == CommandResult {
+      stdout: "Current:  ro ramdisk_size=1\n"
+        + "Proposed: ro ramdisk_size=1\n"
+        + "  note: the line is taken from b/a.1.bak\n"
+        + "  note: read_only is renamed to ro\n"
+        + "The entry needs no change. [e]dit, [n]o: ",
+    }
+
+    expect read_file("b/a.1.undo.bak") is none
+  })
+}
+
+test "a backup's line is judged by today's schema" with scenarios {
+  (line, problem) = each(
+    (
+      "ro loglevel=9",
+      "loglevel=9 isn't allowed: loglevel takes an integer from 0 to 7, with no leading zero",
+    ),
+    (`root="a`, "a quote is never closed"),
+  )
+
+  with_entries(["ro loglevel=7"], () => {
+    write_file("b/a.1.bak", entry_with(line))
+    expect run_command(undo_a, input: "y\n") == CommandResult {
+      exit_code: 1,
+      stdout: "Current:  ro loglevel=7\n"
+        + "Proposed: {line}\n"
+        + "  note: the line is taken from b/a.1.bak\n"
+        + "  problem: {problem}\n"
+        + "This line can't be written. [e]dit, [n]o: that answer wasn't offered, so it counts as no\n",
+      stderr: "bootparams: entries/a wasn't replaced\n",
+    }
+
+    expect has_lines(["ro loglevel=7"])
+  })
+}
+
+test "undo mends a line that can't be parsed, and keeps today's blanks and CR LF" with scenarios {
+  with_entries([], () => {
+    write_file("entries/a", "title: New\r\n cmdline:\troot=\"a\r\ninitrd: /2")
+    write_file("b/a.1.bak", "cmdline:   ro \n")
+    expect run_command(undo_a, input: "y\n").exit_code == 0
+    expect read_file("entries/a") == "title: New\r\n cmdline:\tro \r\ninitrd: /2"
+  })
+}
+
+test "nothing is undone if any entry has no backup that rewrite made" with scenarios {
+  with_entries(["ro", "rw"], () => {
+    expect run_command(each(undo_a, undo_two), input: "y\n")
+      == bad_input("entries/a has no backup to go back to: b: no such file or folder")
+
+    write_file("b/a.1.bak", entry_with("ro quiet"))
+    write_file(each("b/b.1.undo.bak", "b/b.1.1.bak", "b/b.01.bak"), entry_with("rw quiet"))
+    expect run_command(undo_two, input: "y\n")
+      == bad_input("entries/b has no backup that rewrite made in b")
+    expect has_lines(["ro", "rw"])
+  })
+}
+
+test "an older backup is never taken for one that can't be used" with scenarios {
+  (path, contents, reason) = each(
+    ("b/a.2.bak", "title: Linux\n", "it has no cmdline: line"),
+    ("b/a.2.bak", "cmdline: ro\ncmdline: rw\n", "it has more than one cmdline: line"),
+    ("b/a.2.bak/inside", "", "it's a folder"),
+  )
+
+  with_entries(["ro"], () => {
+    write_file("b/a.1.bak", entry_with("ro quiet"))
+    write_file(path, contents)
+    expect run_command(undo_a, input: "y\n") == bad_input("b/a.2.bak: {reason}")
+    expect has_lines(["ro"])
+  })
+}
+
+test "undo refuses what rewrite would, with or without the backup folder" with scenarios {
+  arguments = each(
+    "entries/a --schema missing",
+    "entries/a --schema entries/a",
+    "entries/a missing --schema s",
+    "entries/a s --schema s",
+    "entries/a other/a --schema s",
+  )
+
+  with_entries(["ro"], () => {
+    write_file("other/a", entry_with("rw"))
+    if each(false, true) { write_file("b/a.1.bak", entry_with("quiet")) }
+    refusal = run_command("rewrite {arguments} --backups b", input: "y\n")
+    expect refusal.exit_code == 2
+    expect run_command("undo {arguments} --backups b", input: "y\n") == refusal
+  })
+}
+
+test "undo has no --set or --remove" with scenarios {
+  with_entries(["ro"], () => {
+    write_file("b/a.1.bak", entry_with("quiet"))
+    outcome = run_command("{undo_a} {each("--set", "--remove")} rw", input: "y\n")
+    expect outcome.exit_code == 2 and outcome.stdout == "" and has_lines(["ro"])
   })
 }
