@@ -60,6 +60,7 @@ spec fn is_read_from(path: Path, original: Entry) -> Bool {
 
 claim never uses files except [
   files.read,
+  store.lock_to_read,
   store.replace_lines,
   io.sync,
   io.sync_parent,
@@ -229,12 +230,13 @@ fn undo(schema_path: Path, entry_paths: [Path], backups: Path) -> u8 {
 }
 
 fn load_undo_targets(paths: [Path], backups: Path) -> List<Target> {
-  entries = paths.map(path => load_entry(path))
-  check_distinct(paths)
-  names = io.list_names(backups) catch e {
-    fail BadInput { message: "{paths[0]} has no backup to go back to: {e.unquoted()}" }
+  // Without the lock, a rewrite could come between reading an entry and choosing its backup.
+  (_lock, names) = (store.lock_to_read(backups), io.list_names(backups)) catch e {
+    _ = load_distinct(paths)  // What's wrong with an entry comes first, as in `rewrite`.
+    fail BadInput { message: "{paths[0]} has no backup to go back to: {backups}: {e.reason}" }
   }
 
+  entries = load_distinct(paths)
   last_rewrites = backup_names.last_rewrites(names)
   var targets = List<Target>()
   for at, path in paths {
@@ -246,6 +248,12 @@ fn load_undo_targets(paths: [Path], backups: Path) -> List<Target> {
   }
 
   targets
+}
+
+fn load_distinct(paths: [Path]) -> List<Entry> {
+  entries = paths.map(path => load_entry(path))
+  check_distinct(paths)
+  entries
 }
 
 fn rewrite_one(site_schema: Schema, target: Target, backups: Path, maker: Maker) -> u8 {

@@ -1069,3 +1069,100 @@ test "undo has no --set or --remove" with scenarios {
     expect outcome.exit_code == 2 and outcome.stdout == "" and has_lines(["ro"])
   })
 }
+
+const undo_three = "undo entries/a entries/b entries/c --schema s --backups b"
+
+// The second entry's backup has the line that it has today.
+const undone_lines: List<Text> = [
+  "root=/dev/sda2 ro quiet loglevel=4",
+  "loglevel=7 root=/dev/sda2 ro",
+  "root=/dev/sda3 ramdisk_size=1 -- single",
+]
+
+const rewrite_backups: List<Text> = ["b/a.1.bak", "b/b.1.bak", "b/c.1.bak"]
+
+fn old_backup(at: Size) -> Text { "title: Older\ncmdline: {old_lines[at]}\n" }
+
+// Runs a test's commands on a machine whose three entries have been rewritten.
+fn with_rewritten_entries(scene: fn()) {
+  with_entries(new_lines, () => {
+    for at, path in rewrite_backups { write_file(path, old_backup(at)) }
+    scene()
+    for at, path in rewrite_backups { expect read_file(path) == old_backup(at) }
+  })
+}
+
+test "a second undo changes nothing, and a later rewrite can be undone in turn" with scenarios {
+  with_rewritten_entries(() => {
+    expect run_command(undo_three, input: "y\n").stdout.contains("Replace 2 of 3 entries?")
+    again = run_command(undo_three, input: "y\n")
+    expect again.exit_code == 0 and again.stdout.ends_with("No entry needs a change.\n")
+    expect has_lines(undone_lines) and read_file("b/a.2.undo.bak") is none
+
+    expect run_command("{rewrite_a} --set rw", input: "y\n").stderr.contains("b/a.2.bak")
+    expect run_command(undo_a, input: "y\n").stdout.contains("taken from b/a.2.bak\n")
+    expect has_lines(undone_lines)
+    expect read_file("b/a.1.undo.bak") == entry_with(new_lines[0])
+    expect read_file("b/a.2.undo.bak") == entry_with("{undone_lines[0]} rw")
+  })
+}
+
+test "nothing is undone without a yes, or while any line has a problem" with scenarios {
+  (limit, input) = each((2047, "n\n"), (2047, ""), (35, "y\n"))
+  with_rewritten_entries(() => {
+    write_file("s", "{kernel_schema}\nmax_bytes={limit}")
+    outcome = run_command(undo_three, input: input)
+    expect outcome.exit_code == 1
+      and outcome.stderr
+        == "bootparams: entries/a wasn't replaced\nbootparams: entries/c wasn't replaced\n"
+    expect has_lines(new_lines) and read_file("b/a.1.undo.bak") is none
+  })
+}
+
+test "whatever fails in an undo, every backup comes first, and a second run finishes"
+    with scenarios {
+  with_rewritten_entries(() => {
+    outcome = simulate(() => run_command(undo_three, input: "y\n"))
+    if each(false, true) { power_loss() }
+
+    for at, path in entry_paths {
+      if read_file(path) == entry_with(new_lines[at]) { continue }
+      expect has_lines(undone_lines[..=at])
+      expect read_file("b/a.1.undo.bak") == entry_with(new_lines[0])
+      expect read_file("b/c.1.undo.bak") == entry_with(new_lines[2])
+    }
+
+    if outcome.exit_code == 0 { expect has_lines(undone_lines) }
+    if outcome.exit_code is 1..=3 { expect has_lines(new_lines) }
+
+    expect run_command(undo_three, input: "y\n").exit_code == 0
+    power_loss()
+    expect has_lines(undone_lines)
+  })
+}
+
+test "a change during an undo's review isn't overwritten" with scenarios {
+  with_rewritten_entries(() => {
+    process = start_command(undo_a)
+    scenarios.wait_for(1m, () => process.stdout().contains("Replace the entry?"))
+    expect run_command("{rewrite_a} --set rw", input: "y\n").exit_code == 0
+    process.type_text("y\n")
+    expect process.wait_for_exit(1m) == 3
+    expect has_lines(["{new_lines[0]} rw"])
+  })
+}
+
+test "an undo and another command at once act as if one ran after the other" with scenarios {
+  (first, second) =
+    each((undo_a, "{rewrite_a} --set rw"), ("{rewrite_a} --set rw", undo_a), (undo_a, undo_a))
+
+  with_rewritten_entries(() => {
+    check_concurrent(
+      first,
+      second,
+      busy: ["changed during the review"],
+      first_input: "y\n",
+      second_input: "y\n",
+    )
+  })
+}

@@ -124,6 +124,9 @@ fn lock_folder(folder: Path) -> io.Lock {
   io.lock(folder)
 }
 
+// While this is held, no run is saving with these backups. It doesn't make a missing folder.
+pub fn lock_to_read(backups: Path) -> io.Lock { io.lock("{backups}/", shared: true) }
+
 fn back_up_all(replacements: [Replacement], backups: Path, maker: Maker) -> List<Text> {
   taken = {
     sync_way_to(backups)
