@@ -240,6 +240,12 @@ fn load_undo_targets(paths: [Path], backups: Path) -> List<Target> {
   last_rewrites = backup_names.last_rewrites(names)
   var targets = List<Target>()
   for at, path in paths {
+    if store.is_backup(path, backups) {
+      fail BadInput {
+        message: "{path} is one of the backups in {backups}, which undo never changes",
+      }
+    }
+
     name = last_rewrites.get(store.file_name_of(path))
       else fail BadInput { message: "{path} has no backup that rewrite made in {backups}" }
     backup: Path = "{backups}/{name}"

@@ -1166,3 +1166,17 @@ test "an undo and another command at once act as if one ran after the other" wit
     )
   })
 }
+
+test "undo doesn't take a backup for an entry, though an entry elsewhere may have its name"
+    with scenarios {
+  name = each("a.1.bak", "a.1.undo.bak")
+  with_entries([], () => {
+    for folder in ["b", "entries"] { write_file("{folder}/{name}", entry_with("ro")) }
+    write_file("b/{name}.1.bak", entry_with("rw"))
+    expect run_command("undo b/{name} --schema s --backups b", input: "y\n")
+      == bad_input("b/{name} is one of the backups in b, which undo never changes")
+    expect run_command("undo entries/{name} --schema s --backups b", input: "y\n").exit_code == 0
+    expect read_file("entries/{name}") == entry_with("rw")
+    expect read_file("b/{name}") == entry_with("ro")
+  })
+}

@@ -127,6 +127,14 @@ fn lock_folder(folder: Path) -> io.Lock {
 // While this is held, no run is saving with these backups. It doesn't make a missing folder.
 pub fn lock_to_read(backups: Path) -> io.Lock { io.lock("{backups}/", shared: true) }
 
+// Whether replacing this entry would change one of the folder's backups.
+pub fn is_backup(path: Path, backups: Path) -> Bool {
+  real_path = io.real_path(path)
+  name = real_path.cut_last('/').1 else panic("a real path is absolute")
+  Maker.all.any(maker => backup_names.parse(name, maker) is not none)
+    and io.is_same_file(path, "{backups}/{name}")
+}
+
 fn back_up_all(replacements: [Replacement], backups: Path, maker: Maker) -> List<Text> {
   taken = {
     sync_way_to(backups)

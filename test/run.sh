@@ -68,6 +68,35 @@ expect_text boot/other 'cmdline: ro loglevel=7'
 test -L entries/c
 test "$(echo b/*)" = 'b/a.1.bak b/b.1.bak b/c.1.bak'
 
+# An undo goes through the same links, and keeps the mode and what else has changed since.
+printf 'initrd: /caf\351\n' >> entries/a
+chmod 640 entries/a
+echo y | expect_exit 0 "$PROGRAM" undo entries/* --schema schema --backups b
+printf 'cmdline: ro\ninitrd: /caf\351\n' | cmp - entries/a
+printf 'title: Linux\ncmdline: ro loglevel="3"\n' | cmp - boot/other
+test -L entries/c
+test "$(stat -c %a entries/a b/a.1.undo.bak | paste -sd ' ')" = '640 600'
+
+# It finds the backups of a name that isn't UTF-8, in a folder that's a link or holds the entry.
+odd=$(printf 'caf\351')
+for folder in links/backups .; do
+  printf 'cmdline: ro\n' > "$odd"
+  echo y | expect_exit 0 "$PROGRAM" rewrite "$odd" --schema schema --backups $folder --remove ro
+  echo y | expect_exit 0 "$PROGRAM" undo "$odd" --schema schema --backups $folder
+  printf 'cmdline: ro\n' | cmp - "$odd"
+done
+
+# It doesn't make a missing folder, pass over a backup that's a dead link, or write to a backup.
+echo y | expect_exit 2 "$PROGRAM" undo entries/a --schema schema --backups nowhere
+test ! -e nowhere
+ln -s gone b/b.2.bak
+echo y | expect_exit 2 "$PROGRAM" undo entries/b --schema schema --backups b
+expect_text err 'b/b.2.bak: no such file or folder'
+ln -sf ../b/a.1.undo.bak entries/a
+echo y | expect_exit 2 "$PROGRAM" undo entries/a --schema schema --backups b
+expect_text err 'entries/a is one of the backups in b'
+expect_text b/a.1.undo.bak 'loglevel=7'
+
 expect_exit 2 "$PROGRAM" check missing --schema schema
 expect_text err 'no such file or folder'
 
