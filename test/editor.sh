@@ -65,6 +65,17 @@ review 'ro loglevel=3' 'sed -i "1s/^loglevel=7$/loglevel=5 ro/"' 'e\ny\n' 0 \
 expect_line 'loglevel=5 ro'
 test "$(grep -c '^  note: ' out)" = 3
 
+# An undo's line can be mended too. Its note stays if the editor fails, and goes after an edit.
+mkdir older
+printf 'cmdline: verbosity=9\n' > older/entry.1.bak
+printf 'e\nn\n' | EDITOR=false "$PROGRAM" undo entry --schema schema --backups older > out 2>&1 &&
+  exit 1
+test "$(grep -cx '  note: the line is taken from older/entry.1.bak' out)" = 2
+printf 'e\ny\n' | EDITOR='sed -i s/=9/=2/' "$PROGRAM" undo entry --schema schema --backups older \
+  > out 2>&1
+test "$(grep -c '^  note: ' out)" = 2
+expect_line 'loglevel=2'
+
 # A second edit starts from the first.
 review 'verbosity=3' 'sed -i "1s/$/ ro/"' 'e\ne\ny\n' 0
 expect_line 'loglevel=3 ro ro'

@@ -27,6 +27,13 @@ entry_with_names new | cmp - entry
 entry_with_names old | cmp - backups/entry.1.bak
 "$PROGRAM" check entry --schema schema
 
+# Undoing it finds the last of many backups.
+seq 2 20000 | sed 's|.*|backups/entry.&.bak|' | xargs touch
+echo y | "$PROGRAM" rewrite entry --schema schema --backups backups --remove new7 > out
+echo y | "$PROGRAM" undo entry --schema schema --backups backups > out
+grep -qx '  note: the line is taken from backups/entry.20001.bak' out
+entry_with_names new | cmp - entry
+
 # Far more entries than a machine has kernels are each backed up and replaced.
 mkdir many
 for number in $(seq 200); do echo "cmdline: old$number=1 new300=1" > "many/$number"; done
@@ -37,3 +44,9 @@ for number in $(seq 200); do
   echo "cmdline: old$number=1 new300=1" | cmp - "backups/$number.1.bak"
 done
 "$PROGRAM" check many/* --schema schema
+
+echo y | "$PROGRAM" undo many/* --schema schema --backups backups > out 2> err
+for number in $(seq 200); do
+  echo "cmdline: new$number=1 new300=1" | cmp - "many/$number"
+  echo "cmdline: old$number=1 new300=1" | cmp - "backups/$number.1.bak"
+done
