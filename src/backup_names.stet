@@ -21,6 +21,10 @@ pub data BackupName { entry_name: Text, number: i128 }
 
 // Returns none unless `next` could have given this name for `maker`.
 pub fn parse(name: Str, maker: Maker) -> BackupName? {
+  claim if result is some(backup) {
+    name == backup.entry_name + "." + backup.number.text() + maker.suffix
+  }
+
   (entry_name, some(digits)) = (try name.strip_suffix(maker.suffix)).cut_last('.') else return none
   number = i128.parse(digits) catch _ { return none }
   if number.text() != digits or not (1 <= number <= highest_number) { return none }
@@ -29,8 +33,36 @@ pub fn parse(name: Str, maker: Maker) -> BackupName? {
 
 // For each entry's file name, the name of its highest-numbered backup that `rewrite` made.
 pub fn last_rewrites(names: [Text]) -> Map<Text, Text> {
+  // It's one of these names, and never another entry's.
+  claim every entry_name, name in result {
+    names.has(name) and parse(name, :rewrite) is some(chosen) and chosen.entry_name == entry_name
+  }
+
+  // No backup is overlooked, or has a higher number than the one that's chosen for its entry.
+  claim every name in names {
+    if parse(name, :rewrite) is some(other) {
+      result.get(other.entry_name) is some(last)
+        and parse(last, :rewrite) is some(chosen)
+        and chosen.number >= other.number
+    }
+  }
+
   var last = Map<Text, Text>(), numbers = Map<Text, i128>()
-  for name in names {
+  for at, name in names {
+    invariant every entry_name: Text { last.has(entry_name) == numbers.has(entry_name) }
+    invariant every entry_name, chosen in last {
+      names.has(chosen)
+        and parse(chosen, :rewrite) is some(backup)
+        and backup.entry_name == entry_name
+        and numbers.get(entry_name) == backup.number
+    }
+
+    invariant every seen in names[..at] {
+      if parse(seen, :rewrite) is some(backup) {
+        numbers.get(backup.entry_name) is some(highest) and highest >= backup.number
+      }
+    }
+
     backup = parse(name, :rewrite) else continue
     if numbers.get(backup.entry_name) is some(highest) and highest >= backup.number { continue }
     numbers[backup.entry_name] = backup.number

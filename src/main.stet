@@ -4,6 +4,7 @@ import cli
 import io
 import system
 import user
+import ./aliases
 import ./amendments { Amendments }
 import ./approval
 import ./backup_names { Maker }
@@ -159,6 +160,9 @@ fn load_targets(site_schema: Schema, paths: [Path], requested: Amendments) -> Li
   var targets = List<Target>()
   for path in paths {
     invariant every target in targets { is_read_from(target.path, target.entry) }
+    invariant every target in targets {
+      target.draft.text == requested.apply(site_schema, target.entry.line).text
+    }
 
     found = load_entry(path)
 
@@ -223,10 +227,29 @@ spec fn is_amended(current: Str, draft: Draft) -> Bool {
 }
 
 fn undo(schema_path: Path, entry_paths: [Path], backups: Path) -> u8 {
+  // Each review starts from the line in that entry's own last backup.
+  claim before rewrite_one(_, target, _, _) { starts_from_backup(target, backups) }
+  claim before rewrite_several(_, targets, _, _) {
+    every target in targets { starts_from_backup(target, backups) }
+  }
+
+  // What it saves isn't named as a rewrite's backup.
+  claim before store.replace_lines(_, _, maker) { maker is :undo }
+
   site_schema = load_schema(schema_path)
   targets = load_undo_targets(entry_paths, backups)
   if targets is [target] { return rewrite_one(site_schema, target, backups, :undo) }
   rewrite_several(site_schema, targets, backups, :undo)
+}
+
+spec fn starts_from_backup(target: Target, backups: Path) -> Bool {
+  last io.list_names(backups) returned names and any store.file_name_of(path) returned entry_name {
+    path == target.path
+      and backup_names.last_rewrites(names).get(entry_name) is some(name)
+      and any load_entry(backup) returned saved {
+        backup == store.backup_path(backups, name) and saved.line == target.draft.text
+      }
+  }
 }
 
 fn load_undo_targets(paths: [Path], backups: Path) -> List<Target> {
@@ -240,6 +263,8 @@ fn load_undo_targets(paths: [Path], backups: Path) -> List<Target> {
   last_rewrites = backup_names.last_rewrites(names)
   var targets = List<Target>()
   for at, path in paths {
+    invariant every target in targets { is_read_from(target.path, target.entry) }
+
     if store.is_backup(path, backups) {
       fail BadInput {
         message: "{path} is one of the backups in {backups}, which undo never changes",
@@ -248,7 +273,7 @@ fn load_undo_targets(paths: [Path], backups: Path) -> List<Target> {
 
     name = last_rewrites.get(store.file_name_of(path))
       else fail BadInput { message: "{path} has no backup that rewrite made in {backups}" }
-    backup: Path = "{backups}/{name}"
+    backup = store.backup_path(backups, name)
     draft = Draft { text: load_entry(backup).line, notes: ["the line is taken from {backup}"] }
     targets.push(Target { path, entry: entries[at], draft })
   }
@@ -257,12 +282,21 @@ fn load_undo_targets(paths: [Path], backups: Path) -> List<Target> {
 }
 
 fn load_distinct(paths: [Path]) -> List<Entry> {
-  entries = paths.map(path => load_entry(path))
+  claim if succeeds {
+    result.size == paths.size and every at, found in result { is_read_from(paths[at], found) }
+  }
+
+  var entries = List<Entry>()
+  for path in paths { entries.push(load_entry(path)) }
   check_distinct(paths)
   entries
 }
 
 fn rewrite_one(site_schema: Schema, target: Target, backups: Path, maker: Maker) -> u8 {
+  claim before review.decide(_, draft, current) {
+    draft == target.draft and current == target.entry.line
+  }
+
   match review.decide(site_schema, target.draft, target.entry.line) {
     :confirmed(line) =>
       save([Replacement { path: target.path, entry: target.entry, line }], backups, maker)
@@ -272,6 +306,15 @@ fn rewrite_one(site_schema: Schema, target: Target, backups: Path, maker: Maker)
 }
 
 fn rewrite_several(site_schema: Schema, targets: [Target], backups: Path, maker: Maker) -> u8 {
+  claim before review.show_entry(_, draft, _, current) {
+    any target in targets { draft == target.draft and current == target.entry.line }
+  }
+
+  // Each entry gets the line from its own draft, even if another has the same line today.
+  claim before store.replace_lines(replacements, _) {
+    every replacement in replacements { comes_from_draft(site_schema, targets, replacement) }
+  }
+
   // A line with a problem is never called good.
   claim if succeeds and result == 0 and review.confirm_several never called {
     every target in targets { approval.is_allowed(site_schema, target.entry.line) }
@@ -285,9 +328,7 @@ fn rewrite_several(site_schema: Schema, targets: [Target], backups: Path, maker:
       or every done in targets[..at] { approval.is_allowed(site_schema, done.entry.line) }
 
     invariant every replacement in replacements {
-      is_shown_among_several(replacement) and any source in targets {
-        source.path == replacement.path and source.entry == replacement.entry
-      }
+      is_shown_among_several(replacement) and comes_from_draft(site_schema, targets, replacement)
     }
 
     match review.show_entry(site_schema, target.draft, target.path.display(), target.entry.line) {
@@ -315,6 +356,14 @@ fn rewrite_several(site_schema: Schema, targets: [Target], backups: Path, maker:
 
   for path in unfinished { tell("{path} wasn't replaced") }
   1
+}
+
+spec fn comes_from_draft(site_schema: Schema, targets: [Target], replacement: Replacement) -> Bool {
+  any source in targets {
+    source.path == replacement.path
+      and source.entry == replacement.entry
+      and replacement.line.text == aliases.rewrite(site_schema, source.draft.text).text
+  }
 }
 
 // Returns the exit code.

@@ -55,6 +55,8 @@ pub fn replace_lines(replacements: [Replacement], backups: Path, maker: Maker) -
     Snapshot.replace_if_unchanged never called
   }
 
+  claim before backup_names.next(_, named_for, _) { named_for == maker }
+
   claim never uses files except [
     files.read,
     io.make_folders,
@@ -132,7 +134,7 @@ pub fn is_backup(path: Path, backups: Path) -> Bool {
   real_path = io.real_path(path)
   name = real_path.cut_last('/').1 else panic("a real path is absolute")
   Maker.all.any(maker => backup_names.parse(name, maker) is not none)
-    and io.is_same_file(path, "{backups}/{name}")
+    and io.is_same_file(path, backup_path(backups, name))
 }
 
 fn back_up_all(replacements: [Replacement], backups: Path, maker: Maker) -> List<Text> {
@@ -163,10 +165,12 @@ fn back_up(path: Path, contents: [u8], backups: Path, maker: Maker, taken: [Text
   }
 
   name = backup_names.next(file_name_of(path), maker, taken)
-  backup: Path = "{backups}/{name}"
+  backup = backup_path(backups, name)
   io.save_new_private(backup, contents)
   backup.display()
 }
+
+pub fn backup_path(backups: Path, name: Str) -> Path { "{backups}/{name}" }
 
 // This is how a listing would spell it.
 pub fn file_name_of(path: Path) -> Text {
