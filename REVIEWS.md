@@ -91,3 +91,65 @@ Each of these was seen. They follow the ticket or a documented limit, but could 
   is never overwritten. The old bytes do survive, in a.1.bak.1.bak.
 - **Should `undo` notice a backup that was cut short afterward,** as by a bad copy? If it ends in
   `cmdline: root=/dev/sd`, that line is offered as good, and written after a yes.
+
+## 2027-01-07, again, of f9e9f17
+
+This looked where the review above didn't, and saw one more bug, which loses no data. The code is
+the same, so the five above still stand.
+
+**Tried, and found right:**
+- 1,946 runs of `rewrite` and `undo` on two entries, each with an error or a signal injected at one
+  real system call, and then run again. No entry was torn or replaced without its backup, no exit
+  code or message was wrong about what was replaced, and each second run finished. If `fchmod`
+  fails, the entry gets mode 0600, with a warning.
+- Read-only and unreadable files and folders, as root with no capabilities. Low limits on file size
+  and open files, and calls that an older kernel lacks.
+- 4,000 generated schemas against a separate model, with 25 lines each. 1,500 mixes of links, `..`,
+  and working folders, where only a backup folder that's a dangling link failed, and safely.
+- Vim at a terminal, with Ctrl-C, Ctrl-Z and a hangup. Two runs with different backup folders, and
+  another writer while the new entry is being synced.
+- A 300 MB entry takes under 3 s, and 40,000 options with a chain of 300,000 aliases under 2 s.
+
+No power was cut, and no FAT or network disk or second user was tried.
+
+### Bugs
+**6. Where /proc isn't mounted, `rewrite` and `undo` fail, and say that files which exist don't**
+
+An administrator meets this in a bare chroot, as when mending a machine that no longer boots. As
+root, in an empty folder that has a copy of the program:
+
+    printf 'ro flag\nquiet flag\n' > s; echo 'cmdline: ro quiet' > a
+    echo y | chroot . /bootparams rewrite a --schema s --backups b --remove quiet
+
+It should replace the entry, as it does outside the chroot. The files can be used, `check` passes
+them there, and nothing says that the program needs /proc. It makes the folder b, and then exits
+with 3 and says `a wasn't replaced, since its backup failed: b: no such file or folder`. Also:
+- `undo` exits with 2 and says `a: no such file or folder`, though the entry and its backup are
+  there. So does `rewrite` of several entries.
+- For an entry that needs no change, `rewrite` exits with 4 and says that it `may not be safely on
+  the disk`, for that same false reason.
+
+### For the owner to decide
+Each of these was seen. They follow a ticket or a documented rule, but could hurt.
+
+- **Should `undo entries/*` leave out an entry that the last run left alone?** Rewrite `a` and `c`
+  with `--set root=/dev/new`. Rewrite both with `--remove quiet`, which only `a` has. `undo a c`
+  gives `a` its `quiet` back, but takes `c` back to `root=/dev/old`. README.md warns of this, but
+  it's the ticket's own command, and the review doesn't say that `c`'s backup is from an older run.
+- **Should there be a way to undo the removal of a name that isn't in the schema?** `--remove
+  nomodeset` is allowed for such a name. If the machine needed it, `undo` finds a problem in the old
+  line and exits with 1, for the other entries too, until the schema is changed.
+- **Should an entry that can't be written be found before any is replaced?** With `c` read-only or
+  immutable, `rewrite a c d` replaces `a`, leaves `c` and `d`, and exits with 4. README.md says to
+  run the command again, which exits with 3 until `c` is made writable.
+- **Should the review warn of a kernel parameter after `--`?** With `-- unchecked`, as in the
+  example's schema, adding `loglevel=99` to the end of `ro -- single` in the editor is written with
+  no note or problem. The kernel won't read it.
+- **Should it warn of an invisible character in quotes, or an empty value?** `root="/dev/sda2"` with
+  U+200B before its last quote is good, and looks right. So is `root=`, which is what an unset shell
+  variable makes of `root=$DISK`.
+- **Should it warn that an entry has another hard link?** After `ln a c`, `rewrite a` exits with 0,
+  and doesn't say that `c` still has the old line.
+- **Should the backup folder be private?** It's made with mode 0755 under the usual umask, and
+  whoever can read it can lock it. While `flock b sleep 14` runs, `undo` waits, with no time limit,
+  and only says why after 10 s.
