@@ -1,4 +1,5 @@
 // These tests run the real main on a simulated machine.
+import file_details
 import sim
 import server/scenarios {
   CommandResult, check_concurrent, power_loss, read_file, run_command, start_command, write_file,
@@ -1178,5 +1179,48 @@ test "undo doesn't take a backup for an entry, though an entry elsewhere may hav
     expect run_command("undo entries/{name} --schema s --backups b", input: "y\n").exit_code == 0
     expect read_file("entries/{name}") == entry_with("rw")
     expect read_file("b/{name}") == entry_with("ro")
+  })
+}
+
+// Makes a symbolic link, in place of any that's there.
+fn point(link: Path, target: Path) {
+  io.remove(link)
+  file_details.make_symlink(target, link)
+}
+
+const folders = "--schema s --backups b"
+
+test "undo doesn't give one entry another's line when a link has moved" with scenarios {
+  with_entries([], () => {
+    write_file("old", entry_with("root=/dev/sda1 quiet"))
+    write_file("new", entry_with("root=/dev/sdb1"))
+    point("default", "old")
+    expect run_command("rewrite default {folders} --remove quiet", input: "y\n").stderr
+      == "bootparams: default is replaced, and its backup is b/old.1.bak\n"
+
+    point("default", "new")
+    write_file("b/default.1.bak", entry_with("rw"))  // Earlier versions went by the link's name.
+    expect run_command("undo default {folders}", input: "y\n")
+      == bad_input("default has no backup that rewrite made in b")
+    expect run_command("undo old {folders}", input: "y\n").exit_code == 0
+    expect read_file("old") == entry_with("root=/dev/sda1 quiet")
+    expect read_file("new") == entry_with("root=/dev/sdb1")
+  })
+}
+
+test "it's the files that links lead to whose names have to differ" with scenarios {
+  command = each("rewrite --set quiet", "undo")
+  with_entries(["ro", "rw"], () => {
+    write_file("other/a", entry_with("ro"))
+    for name in ["a", "b"] { write_file("b/{name}.1.bak", entry_with("quiet")) }
+    point("link", "other/a")
+    expect run_command("{command} entries/a link {folders}", input: "y\n") == bad_input(
+      "entries/a and link have the same file name, so their backups couldn't be told apart"
+    )
+
+    point("other/a", "../entries/b")
+    expect run_command("{command} entries/b other/a {folders}", input: "y\n")
+      == bad_input("entries/b and other/a are one file")
+    expect run_command("{command} entries/a other/a {folders}", input: "y\n").exit_code == 0
   })
 }
