@@ -1224,3 +1224,94 @@ test "it's the files that links lead to whose names have to differ" with scenari
     expect run_command("{command} entries/a other/a {folders}", input: "y\n").exit_code == 0
   })
 }
+
+// The ways to reach the entries a and b. `default` can be moved, `chained` leads to that link, and
+// `crossed` has the name of the entry that it doesn't lead to.
+table Way | path: Str {
+  a       | "entries/a"
+  b       | "entries/b"
+  default | "default"
+  chained | "links/current"
+  crossed | "links/a"
+}
+
+type LinkStep = rewrite(Way) | undo(Way) | move_default
+type LinkSteps = List<LinkStep> where it.size <= 8
+
+test "an entry has the same backups, whichever link it's reached by" (steps: LinkSteps)
+    with scenarios {
+  var lines: List<Text> = ["root=/a", "root=/b"], before_rewrite: List<Text?> = [none, none]
+  with_entries(copy lines, () => {
+    io.make_folders("links")
+    point("default", "entries/a")
+    point("links/current", "../default")
+    point("links/a", "../entries/b")
+    var default_at = 0
+    for number, step in steps {
+      match step {
+        :rewrite(way) => {
+          at = way.entry_at(default_at)
+          command = "rewrite {way.path} {folders} --set root=/{number}"
+          expect run_command(command, input: "y\n").exit_code == 0
+          before_rewrite[at] = lines[at]
+          lines[at] = "root=/{number}"
+        }
+        :undo(way) => {
+          at = way.entry_at(default_at)
+          expect run_command("undo {way.path} {folders}", input: "y\n").exit_code
+            == if before_rewrite[at] is none { 2 } else { 0 }
+          if before_rewrite[at] is some(line) { lines[at] = line }
+        }
+        :move_default => {
+          default_at = 1 - default_at
+          point("default", if default_at == 0 { "entries/a" } else { "entries/b" })
+        }
+      }
+
+      expect has_lines(lines)
+    }
+  })
+}
+
+fn Way.entry_at(self, default_at: Int) -> Int {
+  match self {
+    :a => 0
+    :b | :crossed => 1
+    :default | :chained => default_at
+  }
+}
+
+// The entries have the same bytes, so only where the link leads can show that it has moved.
+test "a link that moves before the backup is finished stops the run" with scenarios {
+  command = each("rewrite --set rw", "undo")
+  with_entries(["ro", "ro"], () => {
+    write_file("b/a.1.bak", entry_with("ro rw"))
+    point("default", "entries/a")
+    process = start_command("{command} default {folders}")
+    scenarios.wait_for(1m, () => process.stdout().contains("Replace the entry?"))
+
+    // It moves during the review, or at some time before the backup is finished.
+    backup = if command == "undo" { "b/a.1.undo.bak" } else { "b/a.2.bak" }
+    operation = each(1..=90)
+    (exit_code, has_moved) = sim.pause_at_file_operation(
+      operation,
+      1m,
+      () => {
+        process.type_text("y\n")
+        process.wait_for_exit(1m)
+      },
+      _ => {
+        is_backing_up = read_file(backup) is none
+        if is_backing_up { point("default", "entries/b") }
+        is_backing_up
+      },
+    )
+
+    if operation == 90 { expect has_moved is none }  // So no operation was left out.
+    if has_moved == true {
+      expect exit_code == 3 and has_lines(["ro", "ro"])
+    } else {
+      expect exit_code == 0 and has_lines(["ro rw", "ro"])
+    }
+  })
+}
