@@ -23,6 +23,7 @@ None.
     otherwise changes nothing.
 12. `undo` brings back only the command line. The rest of my entry stays as it is today.
 13. `undo` changes or deletes no backup.
+14. An entry has the same backups, whichever symbolic link I reach it by.
 
 Rules 2, 3 and 9 are about the kernel's parameters, which come before any `--`.
 
@@ -68,6 +69,8 @@ Rules 2, 3 and 9 are about the kernel's parameters, which come before any `--`.
   synced as it's shown, whatever becomes of the others. If that fails they still go ahead, and a
   run that would have exited with 0 exits with 4. Standard error only mentions such an entry if its
   sync fails, and a change to it during the review stops nothing.
+- An entry has changed during the review if its path has come to lead to another file, even one
+  with the same bytes.
 - Two hard links to one file count as two entries, and each is replaced.
 - When a failure stops several entries, standard error gives the reason for the one that met it, and
   says of the others that they are or weren't replaced. A backup folder that can't be used counts

@@ -154,7 +154,11 @@ fn check(schema_path: Path, entry_paths: [Path]) -> u8 {
   exit_code
 }
 
-data Target { path: Path, entry: Entry, draft: Draft }
+data Target { path: Path, real_path: Text, entry: Entry, draft: Draft }
+
+fn Target.replacement(self, line: approval.Approved) -> Replacement {
+  Replacement { path: @path, real_path: @real_path, entry: @entry, line }
+}
 
 fn load_targets(site_schema: Schema, paths: [Path], requested: Amendments) -> List<Target> {
   var targets = List<Target>()
@@ -173,9 +177,11 @@ fn load_targets(site_schema: Schema, paths: [Path], requested: Amendments) -> Li
       }
     }
 
+    // A pipe has no real path. It can be reviewed, and counts as changed if it's to be replaced.
+    real_path = io.real_path(path) catch io.Error { reason: :missing, .. } { path.display() }
     amended = requested.apply(site_schema, found.line)
     draft = Draft { text: amended.text, notes: amended.notes() }
-    targets.push(Target { path, entry: found, draft })
+    targets.push(Target { path, real_path, entry: found, draft })
   }
 
   targets
@@ -183,19 +189,20 @@ fn load_targets(site_schema: Schema, paths: [Path], requested: Amendments) -> Li
 
 // Two hard links aren't one entry, since replacing either leaves the other as it was.
 fn check_distinct(paths: [Path]) {
-  var by_name = Map<List<u8>, Size>(), by_real_path = Map<Text, Size>()
+  var by_name = Map<Text, Size>()
   for at, path in paths {
-    name = path.name() else fail io.error(path, :invalid)
-    same_name = by_name.get_or_insert(name.bytes, at)
-    if same_name != at {
-      fail BadInput {
-        message: "{paths[same_name]} and {path} have the same file name, so their backups couldn't be told apart",
-      }
+    real_path = io.real_path(path)
+    first = by_name.get_or_insert(store.file_name_in(real_path), at)
+    if first == at { continue }
+
+    // That they're one file is only said where their names would hide it.
+    other = paths[first]
+    if io.real_path(other) == real_path and other.name() != path.name() {
+      fail BadInput { message: "{other} and {path} are one file" }
     }
 
-    same_file = by_real_path.get_or_insert(io.real_path(path), at)
-    if same_file != at {
-      fail BadInput { message: "{paths[same_file]} and {path} are one file" }
+    fail BadInput {
+      message: "{other} and {path} have the same file name, so their backups couldn't be told apart",
     }
   }
 }
@@ -243,9 +250,10 @@ fn undo(schema_path: Path, entry_paths: [Path], backups: Path) -> u8 {
 }
 
 spec fn starts_from_backup(target: Target, backups: Path) -> Bool {
-  last io.list_names(backups) returned names and any store.file_name_of(path) returned entry_name {
+  last io.list_names(backups) returned names and any io.real_path(path) returned real_path {
     path == target.path
-      and backup_names.last_rewrites(names).get(entry_name) is some(name)
+      and real_path == target.real_path
+      and backup_names.last_rewrites(names).get(store.file_name_in(real_path)) is some(name)
       and any load_entry(backup) returned saved {
         backup == store.backup_path(backups, name) and saved.line == target.draft.text
       }
@@ -271,11 +279,12 @@ fn load_undo_targets(paths: [Path], backups: Path) -> List<Target> {
       }
     }
 
-    name = last_rewrites.get(store.file_name_of(path))
+    real_path = io.real_path(path)
+    name = last_rewrites.get(store.file_name_in(real_path))
       else fail BadInput { message: "{path} has no backup that rewrite made in {backups}" }
     backup = store.backup_path(backups, name)
     draft = Draft { text: load_entry(backup).line, notes: ["the line is taken from {backup}"] }
-    targets.push(Target { path, entry: entries[at], draft })
+    targets.push(Target { path, real_path, entry: entries[at], draft })
   }
 
   targets
@@ -298,8 +307,7 @@ fn rewrite_one(site_schema: Schema, target: Target, backups: Path, maker: Maker)
   }
 
   match review.decide(site_schema, target.draft, target.entry.line) {
-    :confirmed(line) =>
-      save([Replacement { path: target.path, entry: target.entry, line }], backups, maker)
+    :confirmed(line) => save([target.replacement(line)], backups, maker)
     :needs_no_change => sync_unchanged(target.path)
     :declined => report(1, "{target.path} wasn't replaced")
   }
@@ -336,8 +344,7 @@ fn rewrite_several(site_schema: Schema, targets: [Target], backups: Path, maker:
         sync_code = max(sync_code, sync_unchanged(target.path))
         continue
       }
-      :approved(line) =>
-        replacements.push(Replacement { path: target.path, entry: target.entry, line })
+      :approved(line) => replacements.push(target.replacement(line))
       :refused(_) => has_problem = true
     }
 

@@ -13,8 +13,8 @@ pub type SaveError =
   | not_replaced(io.Error)
   | in_doubt(io.Error, backup: Text)  // The disk failed, and may hold either version of the entry.
 
-// `entry` is what was read from `path`.
-pub data Replacement { path: Path, entry: Entry, line: Approved }
+// `entry` is what was read from `path`, which then led to `real_path`.
+pub data Replacement { path: Path, real_path: Text, entry: Entry, line: Approved }
 
 pub data Stopped {
   at: Size,  // which entry met the failure
@@ -24,13 +24,13 @@ pub data Stopped {
 
 fn Replacement.old_bytes(self) -> List<u8> { @entry.with_line(@entry.line) }
 
-// The entries need different file names. Returns the names of their backups.
+// The entries' real paths need different file names. Returns the names of their backups.
 pub fn replace_lines(replacements: [Replacement], backups: Path, maker: Maker) -> List<Text> {
   // No entry is touched until every one has a backup of its own.
   claim before Snapshot.replace_if_unchanged {
     every replacement in replacements {
-      any back_up(path, copied) returned _ {
-        path == replacement.path
+      any back_up(real_path, copied) returned _ {
+        real_path == replacement.real_path
           and copied
             == replacement.entry.before + replacement.entry.line.bytes + replacement.entry.after
       }
@@ -77,6 +77,7 @@ pub fn replace_lines(replacements: [Replacement], backups: Path, maker: Maker) -
   // The backups took a while. Replacing the first entry will find a change to that one.
   check_unchanged(replacements, first: 1)
   for at, replacement in replacements {
+    check_unmoved(replacement, at, backups_of_replaced: saved[..at])
     original = Snapshot { bytes: replacement.old_bytes() }
     new_bytes = replacement.entry.with_line(replacement.line.text)
     original.replace_if_unchanged(replacement.path, new_bytes) catch e {
@@ -100,7 +101,21 @@ fn check_unchanged(replacements: [Replacement], first: Size) {
     }
 
     if current.bytes != replacements[at].old_bytes() { fail Stopped { at, reason: :changed } }
+    check_unmoved(replacements[at], at)
   }
+}
+
+// If a link has moved, the backup isn't that of the file it leads to now, even if their bytes
+// match.
+fn check_unmoved(replacement: Replacement, at: Size, backups_of_replaced: [Text] = []) {
+  reason: SaveError = {
+    if io.real_path(replacement.path) == replacement.real_path { return }
+    SaveError.changed
+  } catch e {
+    if e.reason is :missing { SaveError.changed } else { SaveError.not_replaced(e) }
+  }
+
+  fail Stopped { at, reason, backups_of_replaced }
 }
 
 // A run that was killed, or whose last sync failed, may have replaced the entry only in memory, and
@@ -131,8 +146,7 @@ pub fn lock_to_read(backups: Path) -> io.Lock { io.lock("{backups}/", shared: tr
 
 // Whether replacing this entry would change one of the folder's backups.
 pub fn is_backup(path: Path, backups: Path) -> Bool {
-  real_path = io.real_path(path)
-  name = real_path.cut_last('/').1 else panic("a real path is absolute")
+  name = file_name_in(io.real_path(path))
   Maker.all.any(maker => backup_names.parse(name, maker) is not none)
     and io.is_same_file(path, backup_path(backups, name))
 }
@@ -147,7 +161,7 @@ fn back_up_all(replacements: [Replacement], backups: Path, maker: Maker) -> List
 
   var names = List<Text>()
   for at, replacement in replacements {
-    name = back_up(replacement.path, replacement.old_bytes(), backups, maker, taken) catch e {
+    name = back_up(replacement.real_path, replacement.old_bytes(), backups, maker, taken) catch e {
       fail Stopped { at, reason: :not_backed_up(e) }
     }
 
@@ -158,13 +172,13 @@ fn back_up_all(replacements: [Replacement], backups: Path, maker: Maker) -> List
 }
 
 // A backup is private, since a command line can hold a password.
-fn back_up(path: Path, contents: [u8], backups: Path, maker: Maker, taken: [Text]) -> Text {
+fn back_up(real_path: Str, contents: [u8], backups: Path, maker: Maker, taken: [Text]) -> Text {
   // `save_new_private` returns only once the file and its name are synced, and overwrites nothing.
   claim if succeeds {
     any io.save_new_private(_, copied, _) returned _ { copied == contents }
   }
 
-  name = backup_names.next(file_name_of(path), maker, taken)
+  name = backup_names.next(file_name_in(real_path), maker, taken)
   backup = backup_path(backups, name)
   io.save_new_private(backup, contents)
   backup.display()
@@ -172,8 +186,5 @@ fn back_up(path: Path, contents: [u8], backups: Path, maker: Maker, taken: [Text
 
 pub fn backup_path(backups: Path, name: Str) -> Path { "{backups}/{name}" }
 
-// This is how a listing would spell it.
-pub fn file_name_of(path: Path) -> Text {
-  file_name = path.name() else fail io.error(path, :invalid)
-  system.decode_file_name(file_name.bytes)
-}
+// An entry's backups go by the last name in its real path, whichever links lead there.
+pub fn file_name_in(path: Str) -> Text { Text(path.cut_last('/').1 else path) }

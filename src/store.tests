@@ -18,7 +18,7 @@ fn quiet_for(path: Path, contents: Str = old_entry) -> Replacement {
     panic("the schema allows this line")
   }
 
-  Replacement { path, entry: entry.parse(contents), line }
+  Replacement { path, real_path: io.real_path(path), entry: entry.parse(contents), line }
 }
 
 fn add_quiet(path: Path = "boot/linux", backups: Path = "backups") -> Text {

@@ -66,7 +66,7 @@ printf 'cmdline: ro loglevel=7\n' | cmp - entries/a
 cmp entries/a entries/b
 expect_text boot/other 'cmdline: ro loglevel=7'
 test -L entries/c
-test "$(echo b/*)" = 'b/a.1.bak b/b.1.bak b/c.1.bak'
+test "$(echo b/*)" = 'b/a.1.bak b/b.1.bak b/other.1.bak'
 
 # An undo goes through the same links, and keeps the mode and what else has changed since.
 printf 'initrd: /caf\351\n' >> entries/a
