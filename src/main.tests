@@ -1315,3 +1315,18 @@ test "a link that moves before the backup is finished stops the run" with scenar
     }
   })
 }
+
+test "rewrite doesn't change a backup, so undo still has the line that the entry had"
+    with scenarios {
+  with_entries(["ro quiet loglevel=2", "rw quiet"], () => {
+    write_file("b/a.1.bak", entry_with("ro quiet loglevel=1"))
+    write_file("old/a.1.bak", entry_with("rw quiet loglevel=3"))
+    expect run_command("rewrite entries/b b/a.1.bak {folders} --remove quiet", input: "y\n")
+      == bad_input("b/a.1.bak is one of the backups in b, which rewrite never changes")
+    expect run_command("check b/a.1.bak --schema s") == CommandResult {}
+    expect run_command("rewrite old/a.1.bak {folders} --remove quiet", input: "y\n").stderr
+      == "bootparams: old/a.1.bak is replaced, and its backup is b/a.1.bak.1.bak\n"
+    expect run_command(undo_a, input: "y\n").exit_code == 0
+    expect has_lines(["ro quiet loglevel=1", "rw quiet"])
+  })
+}
