@@ -41,6 +41,17 @@ claim before review.confirm_several { review.show_entry never returned :refused(
 // A run saves all its entries together, so none is replaced before another's backup.
 claim before store.replace_lines { store.replace_lines never called }
 
+// No command replaces an entry without having found that it isn't one of the folder's backups.
+claim before store.replace_lines(replacements, backups, _) {
+  every replacement in replacements { is_no_backup(replacement.path, backups) }
+}
+
+spec fn is_no_backup(path: Path, backups: Path) -> Bool {
+  any store.is_backup(path: checked, backups: folder) returned false {
+    checked == path and folder == backups
+  }
+}
+
 // The schema allows each line that an entry is given.
 claim before store.replace_lines(replacements, _) {
   last load_schema returned site_schema and every replacement in replacements {

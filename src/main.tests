@@ -1330,3 +1330,57 @@ test "rewrite doesn't change a backup, so undo still has the line that the entry
     expect has_lines(["ro quiet loglevel=1", "rw quiet"])
   })
 }
+
+// Each of these is b/a.1.bak or has its bytes, but only some of them are backups in b.
+table Relative | path: Str          | is_backup: Bool {
+  itself       | "b/a.1.bak"        | true
+  respelled    | "b/../b/a.1.bak"   | true
+  undos        | "b/a.1.undo.bak"   | true
+  link         | "link"             | true
+  chain        | "chain"            | true
+  folder_link  | "folder/a.1.bak"   | true
+  linked       | "b/a.2.bak"        | true
+  link_target  | "b/kept"           | true
+  neighbor     | "b/a.01.bak"       | false
+  below        | "b/old/a.1.bak"    | false
+  copied       | "copies/a.1.bak"   | false
+  hard_link    | "snapshot/a.1.bak" | false
+}
+
+test "no command changes a backup, however it's reached, and no other file is taken for one"
+    with scenarios {
+  relative = each(Relative.all)
+  (command, options) = each(("rewrite", "--set rw"), ("undo", ""))
+  others = each("", "entries/b")
+  folder = each("b", "folder/")
+  with_entries(["ro", "ro"], () => {
+    for path in ["b/a.1.bak", "b/a.1.undo.bak", "b/kept", "b/a.01.bak", "b/old/a.1.bak"] {
+      write_file(path, entry_with("ro"))
+    }
+
+    write_file("copies/a.1.bak", entry_with("ro"))
+    io.make_folders("snapshot")
+    file_details.make_hard_link("b/a.1.bak", "snapshot/a.1.bak")
+    point("link", "b/a.1.bak")
+    point("chain", "link")
+    point("folder", "b")
+    point("b/a.2.bak", "kept")
+    for name in ["b", "a.1.bak", "a.1.undo.bak", "kept", "a.01.bak"] {
+      write_file("b/{name}.1.bak", entry_with("ro rw"))
+    }
+
+    path = relative.path
+    arguments = "{others} {path} --schema s --backups {folder} {options}"
+    outcome = run_command("{command} {arguments}", input: "y\n")
+    if relative.is_backup {
+      expect outcome
+        == bad_input("{path} is one of the backups in {folder}, which {command} never changes")
+    } else {
+      expect outcome.exit_code == 0 and read_file(path) == entry_with("ro rw")
+    }
+
+    for backup in ["b/a.1.bak", "b/a.1.undo.bak", "b/a.2.bak"] {
+      expect read_file(backup) == entry_with("ro")
+    }
+  })
+}
