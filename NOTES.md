@@ -22,7 +22,7 @@ None.
 11. If I haven't edited, running the command again finishes what a failure or a crash left, and
     otherwise changes nothing.
 12. `undo` brings back only the command line. The rest of my entry stays as it is today.
-13. `undo` changes or deletes no backup.
+13. No command changes or deletes a backup in my backup folder.
 14. An entry has the same backups, whichever symbolic link I reach it by.
 
 Rules 2, 3 and 9 are about the kernel's parameters, which come before any `--`.
@@ -84,8 +84,9 @@ Rules 2, 3 and 9 are about the kernel's parameters, which come before any `--`.
 - `undo` passes over a name that `rewrite` couldn't have given, such as `a.0.bak` or `a.07.bak`.
 - A backup's line that can't be parsed is a problem in the review, which an edit can mend. Today's
   line needn't parse.
-- By rule 13, `undo` exits with 2 if an entry is itself a backup in that folder, or a symbolic link
-  to one.
+- By rule 13, an `undo`'s backup is refused as an entry too. So is a file in the backup folder that
+  a symbolic link with a backup's name leads to. Another hard link to a backup is an ordinary entry,
+  since replacing it leaves the backup as it was.
 - `undo` waits for a run that's saving to the same backup folder, before it reads the entries. If
   the folder can't be read, it exits with 2 and names the first entry.
 - A replaced entry keeps its mode. If it's a symbolic link, the file that it leads to is replaced.

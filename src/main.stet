@@ -218,6 +218,14 @@ fn check_distinct(paths: [Path]) {
   }
 }
 
+fn check_not_backup(path: Path, real_path: Str, backups: Path, linked: Set<Text>, maker: Maker) {
+  if store.is_backup(path, real_path, backups, linked) {
+    fail BadInput {
+      message: "{path} is one of the backups in {backups}, which {maker.name} never changes",
+    }
+  }
+}
+
 fn rewrite(
   schema_path: Path,
   entry_paths: [Path],
@@ -232,6 +240,13 @@ fn rewrite(
   site_schema = load_schema(schema_path)
   requested = amendments.parse(site_schema, set, remove)
   targets = load_targets(site_schema, entry_paths, requested)
+  linked = store.linked_backups(entry_paths, backups)
+  for at, target in targets {
+    invariant every checked in targets[..at] { is_no_backup(checked.path, backups) }
+
+    check_not_backup(target.path, target.real_path, backups, linked, :rewrite)
+  }
+
   if targets is [target] { return rewrite_one(site_schema, target, backups, :rewrite) }
 
   check_distinct(entry_paths)
@@ -279,18 +294,15 @@ fn load_undo_targets(paths: [Path], backups: Path) -> List<Target> {
   }
 
   entries = load_distinct(paths)
+  linked = store.linked_backups(paths, backups)
   last_rewrites = backup_names.last_rewrites(names)
   var targets = List<Target>()
   for at, path in paths {
     invariant every target in targets { is_read_from(target.path, target.entry) }
-
-    if store.is_backup(path, backups) {
-      fail BadInput {
-        message: "{path} is one of the backups in {backups}, which undo never changes",
-      }
-    }
+    invariant every target in targets { is_no_backup(target.path, backups) }
 
     real_path = io.real_path(path)
+    check_not_backup(path, real_path, backups, linked, :undo)
     name = last_rewrites.get(store.file_name_in(real_path))
       else fail BadInput { message: "{path} has no backup that rewrite made in {backups}" }
     backup = store.backup_path(backups, name)

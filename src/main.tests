@@ -1376,11 +1376,11 @@ test "no command changes a backup, however it's reached, and no other file is ta
       expect outcome
         == bad_input("{path} is one of the backups in {folder}, which {command} never changes")
     } else {
-      expect outcome.exit_code == 0 and read_file(path) == entry_with("ro rw")
+      expect outcome.exit_code == 0 and io.read_text(system.any_path(path)) == entry_with("ro rw")
     }
 
-    for backup in ["b/a.1.bak", "b/a.1.undo.bak", "b/a.2.bak"] {
-      expect read_file(backup) == entry_with("ro")
+    for name in ["a.1.bak", "a.1.undo.bak", "a.2.bak"] {
+      expect io.read_text("b/{name}") == entry_with("ro")
     }
   })
 }

@@ -1,6 +1,7 @@
 // Replaces boot entries, once all their backups are safely on the disk. Nothing else writes to an
 // entry.
 import file_changes { Snapshot }
+import file_details
 import io
 import system
 import ./approval { Approved }
@@ -144,11 +145,47 @@ fn lock_folder(folder: Path) -> io.Lock {
 // While this is held, no run is saving with these backups. It doesn't make a missing folder.
 pub fn lock_to_read(backups: Path) -> io.Lock { io.lock("{backups}/", shared: true) }
 
-// Whether replacing this entry would change one of the folder's backups.
-pub fn is_backup(path: Path, backups: Path) -> Bool {
-  name = file_name_in(io.real_path(path))
-  Maker.all.any(maker => backup_names.parse(name, maker) is not none)
-    and io.is_same_file(path, backup_path(backups, name))
+// Whether replacing this entry would change one of the folder's backups. `linked` comes from
+// `linked_backups`.
+pub fn is_backup(path: Path, real_path: Str, backups: Path, linked: Set<Text>) -> Bool {
+  names = [file_name_in(real_path), file_name_in(path.display())]
+  linked.has(real_path) or names.any(name => {
+    backup_names.is_backup(name) and is_replaced_with(backup_path(backups, name), path)
+  })
+}
+
+// Another hard link keeps the old contents. But a file with one link may have two real paths, if
+// its folder is mounted twice.
+fn is_replaced_with(other: Path, path: Path) -> Bool {
+  io.is_same_file(other, path)
+    and (file_details.metadata(path, follow: true)?.links == 1
+      or io.real_path(other) == io.real_path(path))
+}
+
+// The real paths of the backups that somebody has made into symbolic links. A link is of no use if
+// it leads out of the folder, so they're only looked for if one of these entries is in it.
+pub fn linked_backups(entries: [Path], backups: Path) -> Set<Text> {
+  is_needed = entries.any(path => {
+    io.is_within(path, backups) catch io.Error { reason: :not_folder | :denied | :invalid, .. } {
+      false
+    }
+  })
+
+  var linked = Set<Text>()
+  if not is_needed or io.stat(backups)?.kind is not some(:folder) { return linked }
+  for item in io.list(backups) {
+    if item.stat.kind is not :link or not backup_names.is_backup(item.name) { continue }
+    real_path = io.real_path(backup_path(backups, item.name)) catch io.Error {
+      reason: :missing | :not_folder | :denied | :invalid,
+      ..,
+    } {
+      continue
+    }
+
+    linked.add(real_path)
+  }
+
+  linked
 }
 
 fn back_up_all(replacements: [Replacement], backups: Path, maker: Maker) -> List<Text> {
