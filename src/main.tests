@@ -1384,3 +1384,18 @@ test "no command changes a backup, however it's reached, and no other file is ta
     }
   })
 }
+
+test "a cmdline: that's indented isn't the entry's command line" with scenarios {
+  notes = "title: Linux\nnotes:\n  cmdline: was ro until May\ncmdline : rw\n\tcmdline: rw\n"
+  with_entries([], () => {
+    write_file("entries/a", "title: Linux\nrescue:\n  cmdline: ro quiet\n")
+    expect run_command("{rewrite_a} --remove quiet", input: "y\n")
+      == bad_input("entries/a: it has no cmdline: line")
+
+    write_file("entries/a", "{notes}cmdline: root=/dev/sda2 ro quiet\n")
+    expect run_command("{rewrite_a} --remove quiet", input: "y\n").exit_code == 0
+    expect read_file("entries/a") == "{notes}cmdline: root=/dev/sda2 ro\n"
+    expect run_command(undo_a, input: "y\n").exit_code == 0
+    expect read_file("entries/a") == "{notes}cmdline: root=/dev/sda2 ro quiet\n"
+  })
+}
