@@ -15,14 +15,16 @@ pub table EntryError | message: Str {
 
 const blanks = ascii_set(" \t")
 
-// The last line of these bytes is `cmdline:`, give or take some blanks.
+// A line begins at `at`, with exactly `cmdline:`.
+spec fn has_key_at(bytes: [u8], at: Size) -> Bool {
+  at < bytes.size and (at == 0 or bytes[at - 1] == '\n') and bytes[at..].starts_with("cmdline:")
+}
+
+// The last line of these bytes begins with the key, and has only blanks after it.
 spec fn ends_with_key(bytes: [u8]) -> Bool {
-  any colon in 0..bytes.size {
-    bytes[colon] == ':'
-      and (every byte in bytes[colon + 1..] { byte == ' ' or byte == '\t' })
-      and any start in 0..=colon {
-        (start == 0 or bytes[start - 1] == '\n') and bytes[start..colon].trim() == "cmdline".bytes
-      }
+  any at in 0..bytes.size {
+    has_key_at(bytes, at)
+      and every byte in bytes[at + "cmdline:".size..] { byte == ' ' or byte == '\t' }
   }
 }
 
@@ -36,6 +38,12 @@ pub fn parse(contents: [u8]) -> Entry {
   // The command line is all that follows a `cmdline:` on its own line, and is no part of another.
   claim if succeeds {
     ends_with_key(result.before) and not result.line.bytes.has('\n') and ends_a_line(result.after)
+  }
+
+  // No other line counts as a command line, and none that does is overlooked.
+  claim (fails EntryError.no_line) == not any at in 0..contents.size { has_key_at(contents, at) }
+  claim (fails EntryError.several_lines) == any second in 0..contents.size {
+    has_key_at(contents, second) and any first in 0..second { has_key_at(contents, first) }
   }
 
   // The blanks before it and the CR of a CR LF aren't in it, so they don't count toward its limit.
