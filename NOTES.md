@@ -24,6 +24,7 @@ None.
 12. `undo` brings back only the command line. The rest of my entry stays as it is today.
 13. No command changes or deletes a backup in my backup folder.
 14. An entry has the same backups, whichever symbolic link I reach it by.
+15. No line of my entry is changed but the one that begins with `cmdline:`.
 
 Rules 2, 3 and 9 are about the kernel's parameters, which come before any `--`.
 

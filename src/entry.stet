@@ -1,5 +1,5 @@
-// Finds the command line in a boot entry. It follows `cmdline:` on a line of its own, and the rest
-// of the entry is kept byte for byte, whatever its encoding.
+// Finds the command line in a boot entry. It follows the `cmdline:` that begins a line, and the
+// rest of the entry is kept byte for byte, whatever its encoding.
 
 pub type Entry {
   pub readonly before: List<u8>,
@@ -13,6 +13,7 @@ pub table EntryError | message: Str {
   not_utf8           | "its command line isn't UTF-8"
 }
 
+const key = "cmdline:"
 const blanks = ascii_set(" \t")
 
 // A line begins at `at`, with exactly `cmdline:`.
@@ -55,6 +56,11 @@ pub fn parse(contents: [u8]) -> Entry {
   var found: (Size, Size)? = none, at: Size = 0
   while at < contents.size {
     invariant at == 0 or at > contents.size or contents[at - 1] == '\n'
+    invariant (found is none) == not any seen in 0..at { has_key_at(contents, seen) }
+    invariant every second in 0..at {
+      not (has_key_at(contents, second) and any first in 0..second { has_key_at(contents, first) })
+    }
+
     invariant if found is some((start, end)) {
       start <= end <= contents.size
         and ends_with_key(contents[..start])
@@ -65,10 +71,10 @@ pub fn parse(contents: [u8]) -> Entry {
     }
 
     line = contents[at..].cut('\n').0
-    if line.cut(':') is (key, some(rest)) and key.trim() == "cmdline".bytes {
+    if line.strip_prefix(key) is some(rest) {
       if found is not none { fail EntryError.several_lines }
       value = rest.strip_suffix("\r") else rest
-      start = at + key.size + 1
+      start = at + key.size
       found = (start + value.skip(0, blanks), start + value.size)
     }
 

@@ -1,6 +1,9 @@
 test "only the command line is replaced" {
-  head =
-    each("cmdline:", "title: A\n# cmdline: old\n  cmdline :\t", "cmdline_extra: x\r\ncmdline: ")
+  head = each(
+    "cmdline:",
+    "title: A\n# cmdline: old\n  cmdline: x\ncmdline :\ncmdline:\t",
+    "cmdline_extra: x\r\ncmdline: ",
+  )
   tail = each("", "\n", "\r\n", "\ninitrd: /cmdline:\n\n")
   line = each("", "ro video=a:b #c ")
   entry = parse("{head}{line}{tail}")
@@ -15,6 +18,8 @@ test "the other lines needn't be UTF-8" {
 }
 
 test "there has to be exactly one command line" {
-  expect parse(each("", "cmdline ro", "# cmdline: ro\n")) fails :no_line
-  expect parse("cmdline: a\n cmdline:") fails :several_lines
+  expect parse(
+    each("", "cmdline ro", "# cmdline: ro\n", " cmdline: ro", "cmdline : ro")
+  ) fails :no_line
+  expect parse("cmdline: a\ncmdline:") fails :several_lines
 }

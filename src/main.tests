@@ -1010,10 +1010,10 @@ test "a backup's line is judged by today's schema" with scenarios {
 
 test "undo mends a line that can't be parsed, and keeps today's blanks and CR LF" with scenarios {
   with_entries([], () => {
-    write_file("entries/a", "title: New\r\n cmdline:\troot=\"a\r\ninitrd: /2")
+    write_file("entries/a", "title: New\r\ncmdline:\troot=\"a\r\ninitrd: /2")
     write_file("b/a.1.bak", "cmdline:   ro \n")
     expect run_command(undo_a, input: "y\n").exit_code == 0
-    expect read_file("entries/a") == "title: New\r\n cmdline:\tro \r\ninitrd: /2"
+    expect read_file("entries/a") == "title: New\r\ncmdline:\tro \r\ninitrd: /2"
   })
 }
 
@@ -1033,6 +1033,7 @@ test "nothing is undone if any entry has no backup that rewrite made" with scena
 test "an older backup is never taken for one that can't be used" with scenarios {
   (path, contents, reason) = each(
     ("b/a.2.bak", "title: Linux\n", "it has no cmdline: line"),
+    ("b/a.2.bak", "rescue:\n  cmdline: ro\n", "it has no cmdline: line"),
     ("b/a.2.bak", "cmdline: ro\ncmdline: rw\n", "it has more than one cmdline: line"),
     ("b/a.2.bak/inside", "", "it's a folder"),
   )
