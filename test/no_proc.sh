@@ -10,7 +10,10 @@ if ! chroot root /bootparams --help > out 2> err; then
 fi
 
 printf 'ro flag\nquiet flag\n' > root/s
-echo 'cmdline: ro quiet' > root/a
+echo 'cmdline: ro quiet' | tee root/a > root/c
+ln -s a root/link
+mkdir root/b
+echo 'cmdline: ro' | tee root/b/a.1.bak > root/b/c.1.bak
 
 tree() { ls -liR --full-time root; }
 
@@ -26,5 +29,16 @@ expect_refusal() {
   tree | cmp - before
 }
 
-expect_refusal rewrite a --backups b --remove quiet
-chroot root /bootparams check a --schema s
+for entries in a /a link 'a c' b/a.1.bak; do
+  for folder in b . missing; do
+    # Without an option, the entries need no change.
+    for command in 'rewrite --remove quiet' rewrite undo; do
+      expect_refusal $command $entries --backups $folder
+    done
+  done
+  chroot root /bootparams check $entries --schema s
+done
+
+# An entry that really is missing is still called that.
+if chroot root /bootparams rewrite gone --schema s --backups b 2> err; then exit 1; fi
+grep -qx 'bootparams: gone: no such file or folder' err
