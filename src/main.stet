@@ -189,7 +189,7 @@ fn load_targets(site_schema: Schema, paths: [Path], requested: Amendments) -> Li
     }
 
     // A pipe has no real path. It can be reviewed, and counts as changed if it's to be replaced.
-    real_path = io.real_path(path) catch io.Error { reason: :missing, .. } { path.display() }
+    real_path = store.real_path_of(path) catch io.Error { reason: :missing, .. } { path.display() }
     amended = requested.apply(site_schema, found.line)
     draft = Draft { text: amended.text, notes: amended.notes() }
     targets.push(Target { path, real_path, entry: found, draft })
@@ -202,7 +202,7 @@ fn load_targets(site_schema: Schema, paths: [Path], requested: Amendments) -> Li
 fn check_distinct(paths: [Path]) {
   var by_name = Map<Text, Size>()
   for at, path in paths {
-    real_path = io.real_path(path)
+    real_path = store.real_path_of(path)
     first = by_name.get_or_insert(store.file_name_in(real_path), at)
     if first == at { continue }
 
@@ -472,6 +472,7 @@ fn main() -> u8 {
     match failure {
       BadInput(e) => report(2, e.message)
       amendments.OptionError(e) => report(2, e.message)
+      store.NoProc(_) => report(2, "/proc must be mounted, to rewrite or undo an entry")
       io.Error(e) => report(2, e.unquoted())
     }
   }

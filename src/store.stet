@@ -4,6 +4,7 @@ import file_changes { Snapshot }
 import file_details
 import io
 import system
+import unix { FileInfo }
 import ./approval { Approved }
 import ./backup_names { Maker }
 import ./entry { Entry }
@@ -117,6 +118,21 @@ fn check_unmoved(replacement: Replacement, at: Size, backups_of_replaced: [Text]
   }
 
   fail Stopped { at, reason, backups_of_replaced }
+}
+
+// Real paths can't be found on this machine, so no entry can be saved safely.
+pub data NoProc {}
+
+pub fn real_path_of(entry_path: Path) -> Text {
+  io.real_path(entry_path) catch e {
+    // Without /proc, `real_path` calls every file missing. Asking about an open one tells why.
+    if e.reason is :missing and io.stat(entry_path)?.kind is some(:file) {
+      file = io.open(entry_path)
+      if FileInfo.real_path_of(file.handle) is :failed(:unsupported) { fail NoProc {} }
+    }
+
+    fail e
+  }
 }
 
 // A run that was killed, or whose last sync failed, may have replaced the entry only in memory, and
