@@ -1400,3 +1400,13 @@ test "a cmdline: that's indented isn't the entry's command line" with scenarios 
     expect read_file("entries/a") == "{notes}cmdline: root=/dev/sda2 ro quiet\n"
   })
 }
+
+test "undo goes back from a folder that's spelled with a final dot" with scenarios {
+  with_entries(["ro quiet"], () => {
+    arguments = "entries/a --schema s --backups b/."
+    expect run_command("rewrite {arguments} --remove quiet", input: "y\n").exit_code == 0
+    outcome = run_command("undo {arguments}", input: "y\n")
+    expect outcome.stderr == "bootparams: entries/a is replaced, and its backup is b/a.1.undo.bak\n"
+    expect outcome.stdout.contains("taken from b/a.1.bak\n") and has_lines(["ro quiet"])
+  })
+}
