@@ -1410,3 +1410,31 @@ test "undo goes back from a folder that's spelled with a final dot" with scenari
     expect outcome.stdout.contains("taken from b/a.1.bak\n") and has_lines(["ro quiet"])
   })
 }
+
+// A piece of a path that ends in the folder where it began.
+table Detour | written: Str {
+  slash      | "/"
+  dot        | "/."
+  up_and_in  | "/../b"
+}
+
+type Detours = List<Detour> where it.size <= 3
+
+fn spelled(detours: [Detour]) -> Text {
+  each("b", "./b", "/here/b") + detours.map(detour => detour.written).join("")
+}
+
+test "undo finds the folder however it's spelled, and never makes it" (detours: Detours)
+    with scenarios {
+  arguments = "entries/a --schema s --backups {spelled(detours)}"
+  with_entries(["ro quiet"], () => {
+    refusal = run_command("undo {arguments}", input: "y\n")
+    expect refusal.exit_code == 2 and refusal.stderr.ends_with(": no such file or folder\n")
+    expect not io.exists("b")
+
+    io.make_folders("b")
+    expect run_command("rewrite {arguments} --remove quiet", input: "y\n").exit_code == 0
+    expect run_command("undo {arguments}", input: "y\n").exit_code == 0
+    expect has_lines(["ro quiet"]) and io.list_names("b") == ["a.1.bak", "a.1.undo.bak"]
+  })
+}
