@@ -1353,7 +1353,7 @@ test "no command changes a backup, however it's reached, and no other file is ta
   relative = each(Relative.all)
   (command, options) = each(("rewrite", "--set rw"), ("undo", ""))
   others = each("", "entries/b")
-  folder = each("b", "folder/")
+  folder = each("b", "b/.", "folder/")
   with_entries(["ro", "ro"], () => {
     for path in ["b/a.1.bak", "b/a.1.undo.bak", "b/kept", "b/a.01.bak", "b/old/a.1.bak"] {
       write_file(path, entry_with("ro"))

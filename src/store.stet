@@ -159,7 +159,7 @@ fn lock_folder(folder: Path) -> io.Lock {
 }
 
 // While this is held, no run is saving with these backups. It doesn't make a missing folder.
-pub fn lock_to_read(backups: Path) -> io.Lock { io.lock("{backups}/", shared: true) }
+pub fn lock_to_read(backups: Path) -> io.Lock { io.Folder.open_to_read(backups).lock(shared: true) }
 
 // Whether replacing this entry would change one of the folder's backups. `linked` comes from
 // `linked_backups`.
