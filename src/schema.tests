@@ -156,3 +156,8 @@ test "a mistake is reported with its line" {
 
   expect parse("o-k flag\n{line}\nlast flag") fails SchemaError { line_number: 2, .. }
 }
+
+test "an alias that leads to nothing says what isn't declared" {
+  text = each("old alias new", "oldest alias older\nolder alias old\nold alias new")
+  expect parse(text) fails SchemaError { line_number: 1, message: "new isn't declared" }
+}
