@@ -161,3 +161,37 @@ test "an alias that leads to nothing says what isn't declared" {
   text = each("old alias new", "oldest alias older\nolder alias old\nold alias new")
   expect parse(text) fails SchemaError { line_number: 1, message: "new isn't declared" }
 }
+
+// Each of three names is a flag, is left out, or is an alias for one of the three.
+test "a chain of aliases is only called a circle if it comes back to a name" {
+  names: List<Text> = ["a", "b", "c"]
+  var lines = List<Text>(), declared = Set<Text>(), next = Map<Text, Text>()
+  for name in names {
+    choice = each("flag", "left out", "a", "b", "c")
+    if choice == "left out" { continue }
+    declared.add(name)
+    if choice != "flag" { next[name] = choice }
+    lines.push(if choice == "flag" { "{name} flag" } else { "{name} alias {choice}" })
+  }
+
+  for alias, _ in next {
+    var seen = List<Text>(), name = alias
+    while not seen.has(name) and next.get(name) is some(replacement) {
+      seen.push(name)
+      name = replacement
+    }
+
+    if declared.has(name) and not seen.has(name) { continue }
+    expect parse(lines.join("\n")) fails SchemaError { message, .. }
+      and message
+        == if seen.has(name) {
+          "the aliases from {alias} go round in a circle"
+        } else {
+          "{name} isn't declared"
+        }
+
+    return
+  }
+
+  expect parse(lines.join("\n")).declarations.size == declared.size
+}
