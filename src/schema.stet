@@ -198,8 +198,8 @@ fn Draft.newest_name(self, alias: Str) -> Text {
 
   var name: Text = alias
 
-  // A chain with more steps than there are names has come back on itself.
-  for _ in 0..@declarations.size {
+  // A chain with more aliases than there are names has come back on itself.
+  for _ in 0..=@declarations.size {
     declaration = @find(name) else fail Mistake { message: "{name} isn't declared" }
     :alias(replacement) = declaration else return name
     name = replacement
