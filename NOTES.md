@@ -47,6 +47,7 @@ Rules 2, 3 and 9 are about the kernel's parameters, which come before any `--`.
 - A CR that's the entry's last byte ends the line as CR LF does, and doesn't count toward its limit.
 - The command line has to be UTF-8. The entry's other lines needn't be. In an edit, bytes that
   aren't UTF-8 become U+FFFD, and a line that has that character is refused.
+- A schema's value with the byte A0 needs quotes.
 - A schema is refused if it declares a name twice, or has an alias that leads to no parameter.
 - A schema is refused if it has a second `max_bytes=` line, or anything but a comment after the
   number. That word isn't a parameter's name, so it can't be spelled with a dash, and
@@ -90,6 +91,9 @@ Rules 2, 3 and 9 are about the kernel's parameters, which come before any `--`.
   since replacing it leaves the backup as it was.
 - `undo` waits for a run that's saving to the same backup folder, before it reads the entries. If
   the folder can't be read, it exits with 2 and names the first entry.
-- A replaced entry keeps its mode. If it's a symbolic link, the file that it leads to is replaced.
+- A `rewrite` that failed after backing an entry up counts as that entry's last.
+- A replaced entry keeps its mode, but loses its setuid, setgid and sticky bits.
+- If an entry is a symbolic link, the file that it leads to is replaced. But a symbolic link that
+  leads out of the backup folder or /tmp is refused.
 - A crash may leave a hidden file ending in `.saving~` beside the entry or the backup, until the
   next save of that file.
