@@ -362,6 +362,10 @@ fn rewrite_several(site_schema: Schema, targets: [Target], backups: Path, maker:
       is_shown_among_several(replacement) and comes_from_draft(site_schema, targets, replacement)
     }
 
+    invariant every replacement in replacements {
+      approval.is_allowed(site_schema, replacement.line.text)
+    }
+
     match review.show_entry(site_schema, target.draft, target.path.display(), target.entry.line) {
       :approved(line) if line.text == target.entry.line => {
         sync_code = max(sync_code, sync_unchanged(target.path))
