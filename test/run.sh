@@ -97,6 +97,27 @@ echo y | expect_exit 2 "$PROGRAM" undo entries/a --schema schema --backups b
 expect_text err 'entries/a is one of the backups in b'
 expect_text b/a.1.undo.bak 'loglevel=7'
 
+# Nor does a rewrite, even if the backup has been made a link.
+printf 'cmdline: ro\n' | tee outside > b/kept
+ln -s kept b/x.1.bak
+ln -s ../outside b/x.2.bak
+for path in entries/a b/kept b/x.1.bak b/x.2.bak; do
+  echo y | expect_exit 2 "$PROGRAM" rewrite $path --schema schema --backups b --remove ro
+  expect_text err "bootparams: $path"
+  test ! -s out
+done
+
+# A link shares the backups of the file that it leads to, even if that name isn't UTF-8.
+ln -s "$odd" default
+echo y | expect_exit 0 "$PROGRAM" rewrite default --schema schema --backups c --set loglevel=1
+test "$(ls c)" = "$odd.1.bak"
+echo y | expect_exit 0 "$PROGRAM" undo "$odd" --schema schema --backups c/.
+printf 'cmdline: ro\n' | cmp - default
+
+# A pipe has no real path, but it can be reviewed, and /proc isn't blamed.
+echo 'cmdline: verbosity=1' | expect_exit 1 "$PROGRAM" rewrite /dev/stdin --schema schema --backups c
+expect_text out 'Proposed: loglevel=1'
+
 expect_exit 2 "$PROGRAM" check missing --schema schema
 expect_text err 'no such file or folder'
 
