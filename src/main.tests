@@ -1438,3 +1438,123 @@ test "undo finds the folder however it's spelled, and never makes it" (detours: 
     expect has_lines(["ro quiet"]) and io.list_names("b") == ["a.1.bak", "a.1.undo.bak"]
   })
 }
+
+test "names that differ in capitals have their own backups, and a.07.bak is counted on from"
+    with scenarios {
+  arguments = "Linux linux --schema s --backups b"
+  question = "Replace 2 of 2 entries? [y]es, [n]o: "
+  with_entries([], () => {
+    write_file("Linux", entry_with("root=/dev/sda1 quiet"))
+    write_file("linux", entry_with("root=/dev/sdb1 ro quiet"))
+    write_file("b/Linux.07.bak", entry_with("rw"))
+    expect run_command("rewrite {arguments} --remove quiet", input: "y\n") == CommandResult {
+      stdout: "Entry:    Linux\nCurrent:  root=/dev/sda1 quiet\nProposed: root=/dev/sda1\n"
+        + "  note: quiet is removed\n\n"
+        + "Entry:    linux\nCurrent:  root=/dev/sdb1 ro quiet\nProposed: root=/dev/sdb1 ro\n"
+        + "  note: quiet is removed\n\n{question}",
+      stderr: "bootparams: Linux is replaced, and its backup is b/Linux.8.bak\n"
+        + "bootparams: linux is replaced, and its backup is b/linux.1.bak\n",
+    }
+
+    expect read_file("b/Linux.8.bak") == entry_with("root=/dev/sda1 quiet")
+    expect read_file("b/linux.1.bak") == entry_with("root=/dev/sdb1 ro quiet")
+
+    upper = "Proposed: root=/dev/sda1 quiet\n  note: the line is taken from b/Linux.8.bak\n\n"
+    lower = "Proposed: root=/dev/sdb1 ro quiet\n  note: the line is taken from b/linux.1.bak\n\n"
+    expect run_command("undo {arguments}", input: "y\n") == CommandResult {
+      stdout: "Entry:    Linux\nCurrent:  root=/dev/sda1\n{upper}"
+        + "Entry:    linux\nCurrent:  root=/dev/sdb1 ro\n{lower}{question}",
+      stderr: "bootparams: Linux is replaced, and its backup is b/Linux.1.undo.bak\n"
+        + "bootparams: linux is replaced, and its backup is b/linux.1.undo.bak\n",
+    }
+
+    expect run_command("undo {arguments}", input: "y\n") == CommandResult {
+      stdout: "Entry:    Linux\nCurrent:  root=/dev/sda1 quiet\n{upper}"
+        + "Entry:    linux\nCurrent:  root=/dev/sdb1 ro quiet\n{lower}No entry needs a change.\n",
+    }
+  })
+}
+
+test "of a backup and two entries with one name, rewrite names the first and undo the second"
+    with scenarios {
+  arguments = "old/a.1.bak b/a.1.bak --schema s --backups b"
+  with_entries([], () => {
+    write_file("old/a.1.bak", entry_with("ro"))
+    write_file("b/a.1.bak", entry_with("rw"))
+    expect run_command("rewrite {arguments}", input: "y\n")
+      == bad_input("b/a.1.bak is one of the backups in b, which rewrite never changes")
+    expect run_command("undo {arguments}", input: "y\n") == bad_input(
+      "old/a.1.bak and b/a.1.bak have the same file name, so their backups couldn't be told apart"
+    )
+  })
+}
+
+test "an entry that can't be read is named before a missing folder, a backup or a shared name"
+    with scenarios {
+  command = each("rewrite", "undo")
+  with_entries(["ro"], () => {
+    write_file("entries/c", "title: Empty\n")
+    write_file("other/a", entry_with("ro"))
+    earlier = each("entries/a", "entries/a other/a", "b/a.1.bak")
+    if earlier == "b/a.1.bak" { write_file("b/a.1.bak", entry_with("rw")) }
+    expect run_command("{command} {earlier} entries/c --schema s --backups b", input: "y\n")
+      == bad_input("entries/c: it has no cmdline: line")
+  })
+}
+
+test "a line that an option can't be applied to is named before a later entry" with scenarios {
+  with_entries([`root="a`], () => {
+    expect run_command("rewrite entries/a missing --schema s --backups b --set ro", input: "y\n")
+      == bad_input("entries/a: a quote is never closed")
+  })
+}
+
+test "undo names the first entry that is a backup or has none" with scenarios {
+  with_entries(["ro"], () => {
+    write_file("b/c.1.bak", entry_with("rw"))
+    expect run_command("undo entries/a b/c.1.bak --schema s --backups b", input: "y\n")
+      == bad_input("entries/a has no backup that rewrite made in b")
+    expect run_command("undo b/c.1.bak entries/a --schema s --backups b", input: "y\n")
+      == bad_input("b/c.1.bak is one of the backups in b, which undo never changes")
+  })
+}
+
+test "a backup folder that's a file counts against the first entry, after the review"
+    with scenarios {
+  lines: List<Text> = ["ro rw read_only", "read_only ro quiet"]
+  with_entries(lines, () => {
+    write_file("b", "not a folder\n")
+    outcome = run_command("rewrite entries/a entries/b --schema s --backups b", input: "y\n")
+    expect outcome.exit_code == 3 and has_lines(lines)
+    expect outcome.stdout
+      == """
+        Entry:    entries/a
+        Current:  ro rw read_only
+        Proposed: ro rw ro
+          note: read_only is renamed to ro
+
+        Entry:    entries/b
+        Current:  read_only ro quiet
+        Proposed: ro quiet
+          note: read_only is dropped, since ro already says the same
+        """
+        + "\n\nReplace 2 of 2 entries? [y]es, [n]o: "
+    expect outcome.stderr.lines() is [first, "bootparams: entries/b wasn't replaced"]
+      and first.starts_with("bootparams: entries/a wasn't replaced, since its backup failed: b: ")
+  })
+}
+
+test "an alias that disagrees with its replacement isn't written, and no answer is a no"
+    with scenarios {
+  line = "ramdisk=1 ro ramdisk_size=2"
+  with_entries([line], () => {
+    expect run_command(rewrite_a) == CommandResult {
+      exit_code: 1,
+      stdout: "Current:  {line}\nProposed: {line}\n"
+        + "  note: ramdisk=1 is left for you to settle, since the line gives ramdisk_size another value\n"
+        + "  problem: ramdisk is an old name for ramdisk_size\n"
+        + "This line can't be written. [e]dit, [n]o: \n",
+      stderr: "bootparams: entries/a wasn't replaced\n",
+    }
+  })
+}

@@ -42,3 +42,8 @@ done
 # An entry that really is missing is still called that.
 if chroot root /bootparams rewrite gone --schema s --backups b 2> err; then exit 1; fi
 grep -qx 'bootparams: gone: no such file or folder' err
+
+# If it's a later one, rewrite has met the lack of /proc by then, and undo hasn't.
+expect_refusal rewrite a gone --backups b
+if chroot root /bootparams undo a gone --schema s --backups b 2> err; then exit 1; fi
+grep -qx 'bootparams: gone: no such file or folder' err

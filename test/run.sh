@@ -118,6 +118,17 @@ printf 'cmdline: ro\n' | cmp - default
 echo 'cmdline: verbosity=1' | expect_exit 1 "$PROGRAM" rewrite /dev/stdin --schema schema --backups c
 expect_text out 'Proposed: loglevel=1'
 
+# It has no file name, so it can't be undone, or be one of several. That's found in its turn.
+for command in 'undo /dev/stdin' 'undo /dev/stdin entry entry' 'rewrite /dev/stdin entry entry'; do
+  echo 'cmdline: ro' | expect_exit 2 "$PROGRAM" $command --schema schema --backups c
+  expect_text err 'bootparams: /dev/stdin: no such file or folder'
+done
+for command in rewrite undo; do
+  echo 'cmdline: ro' |
+    expect_exit 2 "$PROGRAM" $command entry entry /dev/stdin --schema schema --backups c
+  expect_text err 'entry and entry have the same file name'
+done
+
 expect_exit 2 "$PROGRAM" check missing --schema schema
 expect_text err 'no such file or folder'
 
