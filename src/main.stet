@@ -5,11 +5,11 @@ import io
 import system
 import user
 import ./aliases
-import ./amendments { Amendments }
+import ./amendments
 import ./approval
 import ./backup_names { Maker }
-import ./command_line
-import ./entry { Entry }
+import ./loading { BadInput, Target, is_no_backup, is_read_from, load_entry, load_schema }
+import ./locations
 import ./review { Draft }
 import ./schema { Schema }
 import ./store { Replacement }
@@ -46,12 +46,6 @@ claim before store.replace_lines(replacements, backups, _) {
   every replacement in replacements { is_no_backup(replacement.path, backups) }
 }
 
-spec fn is_no_backup(path: Path, backups: Path) -> Bool {
-  any store.is_backup(path: checked, backups: folder) returned false {
-    checked == path and folder == backups
-  }
-}
-
 // The schema allows each line that an entry is given.
 claim before store.replace_lines(replacements, _) {
   last load_schema returned site_schema and every replacement in replacements {
@@ -62,12 +56,6 @@ claim before store.replace_lines(replacements, _) {
 // What's backed up, and kept around the new line, is all that was read from that entry.
 claim before store.replace_lines(replacements, _) {
   every replacement in replacements { is_read_from(replacement.path, replacement.entry) }
-}
-
-spec fn is_read_from(path: Path, original: Entry) -> Bool {
-  any io.read(source, _) returned contents {
-    source == path and contents == original.before + original.line.bytes + original.after
-  }
 }
 
 claim never uses files except [
@@ -115,21 +103,6 @@ RewriteOptions is cli.Cli {
 
 UndoOptions is cli.Cli { schema as "--schema FILE", backups as "--backups FOLDER" }
 
-// A file's contents can't be used.
-type BadInput { message: Text }
-
-fn load_schema(path: Path) -> Schema {
-  schema.parse(io.read_text(path)) catch schema.SchemaError(e) {
-    fail BadInput { message: "{path}:{e.line_number}: {e.message}" }
-  }
-}
-
-fn load_entry(path: Path) -> Entry {
-  entry.parse(io.read(path)) catch entry.EntryError(e) {
-    fail BadInput { message: "{path}: {e.message}" }
-  }
-}
-
 fn check(schema_path: Path, entry_paths: [Path]) -> u8 {
   claim never uses files except [files.read]
 
@@ -165,65 +138,9 @@ fn check(schema_path: Path, entry_paths: [Path]) -> u8 {
   exit_code
 }
 
-data Target { path: Path, real_path: Text, entry: Entry, draft: Draft }
-
-fn Target.replacement(self, line: approval.Approved) -> Replacement {
-  Replacement { path: @path, real_path: @real_path, entry: @entry, line }
-}
-
-fn load_targets(site_schema: Schema, paths: [Path], requested: Amendments) -> List<Target> {
-  var targets = List<Target>()
-  for path in paths {
-    invariant every target in targets { is_read_from(target.path, target.entry) }
-    invariant every target in targets {
-      target.draft.text == requested.apply(site_schema, target.entry.line).text
-    }
-
-    found = load_entry(path)
-
-    // Without options, the review shows this as a problem, which an edit can mend.
-    if not requested.is_empty() {
-      _ = command_line.parse(found.line) catch e {
-        fail BadInput { message: "{path}: {e.message}" }
-      }
-    }
-
-    // A pipe has no real path. It can be reviewed, and counts as changed if it's to be replaced.
-    real_path = store.real_path_of(path) catch io.Error { reason: :missing, .. } { path.display() }
-    amended = requested.apply(site_schema, found.line)
-    draft = Draft { text: amended.text, notes: amended.notes() }
-    targets.push(Target { path, real_path, entry: found, draft })
-  }
-
-  targets
-}
-
-// Two hard links aren't one entry, since replacing either leaves the other as it was.
-fn check_distinct(paths: [Path]) {
-  var by_name = Map<Text, Size>()
-  for at, path in paths {
-    real_path = store.real_path_of(path)
-    first = by_name.get_or_insert(store.file_name_in(real_path), at)
-    if first == at { continue }
-
-    // That they're one file is only said where their names would hide it.
-    other = paths[first]
-    if io.real_path(other) == real_path and other.name() != path.name() {
-      fail BadInput { message: "{other} and {path} are one file" }
-    }
-
-    fail BadInput {
-      message: "{other} and {path} have the same file name, so their backups couldn't be told apart",
-    }
-  }
-}
-
-fn check_not_backup(path: Path, real_path: Str, backups: Path, linked: Set<Text>, maker: Maker) {
-  if store.is_backup(path, real_path, backups, linked) {
-    fail BadInput {
-      message: "{path} is one of the backups in {backups}, which {maker.name} never changes",
-    }
-  }
+fn replacement_for(target: Target, line: approval.Approved) -> Replacement {
+  location = target.location
+  Replacement { path: location.path, real_path: location.real_path, entry: target.entry, line }
 }
 
 fn rewrite(
@@ -239,17 +156,8 @@ fn rewrite(
 
   site_schema = load_schema(schema_path)
   requested = amendments.parse(site_schema, set, remove)
-  targets = load_targets(site_schema, entry_paths, requested)
-  linked = store.linked_backups(entry_paths, backups)
-  for at, target in targets {
-    invariant every checked in targets[..at] { is_no_backup(checked.path, backups) }
-
-    check_not_backup(target.path, target.real_path, backups, linked, :rewrite)
-  }
-
+  targets = loading.for_rewrite(site_schema, entry_paths, backups, requested)
   if targets is [target] { return rewrite_one(site_schema, target, backups, :rewrite) }
-
-  check_distinct(entry_paths)
   rewrite_several(site_schema, targets, backups, :rewrite)
 }
 
@@ -270,58 +178,20 @@ fn undo(schema_path: Path, entry_paths: [Path], backups: Path) -> u8 {
   claim before store.replace_lines(_, _, maker) { maker is :undo }
 
   site_schema = load_schema(schema_path)
-  targets = load_undo_targets(entry_paths, backups)
+  targets = loading.for_undo(entry_paths, backups)
   if targets is [target] { return rewrite_one(site_schema, target, backups, :undo) }
   rewrite_several(site_schema, targets, backups, :undo)
 }
 
 spec fn starts_from_backup(target: Target, backups: Path) -> Bool {
   last io.list_names(backups) returned names and any io.real_path(path) returned real_path {
-    path == target.path
-      and real_path == target.real_path
-      and backup_names.last_rewrites(names).get(store.file_name_in(real_path)) is some(name)
+    path == target.location.path
+      and real_path == target.location.real_path
+      and backup_names.last_rewrites(names).get(locations.file_name_in(real_path)) is some(name)
       and any load_entry(backup) returned saved {
         backup == store.backup_path(backups, name) and saved.line == target.draft.text
       }
   }
-}
-
-fn load_undo_targets(paths: [Path], backups: Path) -> List<Target> {
-  // Without the lock, a rewrite could come between reading an entry and choosing its backup.
-  (_lock, names) = (store.lock_to_read(backups), io.list_names(backups)) catch e {
-    _ = load_distinct(paths)  // What's wrong with an entry comes first, as in `rewrite`.
-    fail BadInput { message: "{paths[0]} has no backup to go back to: {backups}: {e.reason}" }
-  }
-
-  entries = load_distinct(paths)
-  linked = store.linked_backups(paths, backups)
-  last_rewrites = backup_names.last_rewrites(names)
-  var targets = List<Target>()
-  for at, path in paths {
-    invariant every target in targets { is_read_from(target.path, target.entry) }
-    invariant every target in targets { is_no_backup(target.path, backups) }
-
-    real_path = io.real_path(path)
-    check_not_backup(path, real_path, backups, linked, :undo)
-    name = last_rewrites.get(store.file_name_in(real_path))
-      else fail BadInput { message: "{path} has no backup that rewrite made in {backups}" }
-    backup = store.backup_path(backups, name)
-    draft = Draft { text: load_entry(backup).line, notes: ["the line is taken from {backup}"] }
-    targets.push(Target { path, real_path, entry: entries[at], draft })
-  }
-
-  targets
-}
-
-fn load_distinct(paths: [Path]) -> List<Entry> {
-  claim if succeeds {
-    result.size == paths.size and every at, found in result { is_read_from(paths[at], found) }
-  }
-
-  var entries = List<Entry>()
-  for path in paths { entries.push(load_entry(path)) }
-  check_distinct(paths)
-  entries
 }
 
 fn rewrite_one(site_schema: Schema, target: Target, backups: Path, maker: Maker) -> u8 {
@@ -330,9 +200,9 @@ fn rewrite_one(site_schema: Schema, target: Target, backups: Path, maker: Maker)
   }
 
   match review.decide(site_schema, target.draft, target.entry.line) {
-    :confirmed(line) => save([target.replacement(line)], backups, maker)
-    :needs_no_change => sync_unchanged(target.path)
-    :declined => report(1, "{target.path} wasn't replaced")
+    :confirmed(line) => save([replacement_for(target, line)], backups, maker)
+    :needs_no_change => sync_unchanged(target.location.path)
+    :declined => report(1, "{target.location.path} wasn't replaced")
   }
 }
 
@@ -366,16 +236,21 @@ fn rewrite_several(site_schema: Schema, targets: [Target], backups: Path, maker:
       approval.is_allowed(site_schema, replacement.line.text)
     }
 
-    match review.show_entry(site_schema, target.draft, target.path.display(), target.entry.line) {
+    match review.show_entry(
+      site_schema,
+      target.draft,
+      target.location.path.display(),
+      target.entry.line,
+    ) {
       :approved(line) if line.text == target.entry.line => {
-        sync_code = max(sync_code, sync_unchanged(target.path))
+        sync_code = max(sync_code, sync_unchanged(target.location.path))
         continue
       }
-      :approved(line) => replacements.push(target.replacement(line))
+      :approved(line) => replacements.push(replacement_for(target, line))
       :refused(_) => has_problem = true
     }
 
-    unfinished.push(target.path)
+    unfinished.push(target.location.path)
   }
 
   if has_problem {
@@ -394,7 +269,7 @@ fn rewrite_several(site_schema: Schema, targets: [Target], backups: Path, maker:
 
 spec fn comes_from_draft(site_schema: Schema, targets: [Target], replacement: Replacement) -> Bool {
   any source in targets {
-    source.path == replacement.path
+    source.location.path == replacement.path
       and source.entry == replacement.entry
       and replacement.line.text == aliases.rewrite(site_schema, source.draft.text).text
   }
@@ -476,7 +351,7 @@ fn main() -> u8 {
     match failure {
       BadInput(e) => report(2, e.message)
       amendments.OptionError(e) => report(2, e.message)
-      store.NoProc(_) => report(2, "/proc must be mounted, to rewrite or undo an entry")
+      locations.NoProc(_) => report(2, "/proc must be mounted, to rewrite or undo an entry")
       io.Error(e) => report(2, e.unquoted())
     }
   }

@@ -4,10 +4,10 @@ import file_changes { Snapshot }
 import file_details
 import io
 import system
-import unix { FileInfo }
 import ./approval { Approved }
 import ./backup_names { Maker }
 import ./entry { Entry }
+import ./locations { file_name_in }
 
 pub type SaveError =
   | changed  // Somebody else has changed the entry since it was read.
@@ -120,21 +120,6 @@ fn check_unmoved(replacement: Replacement, at: Size, backups_of_replaced: [Text]
   fail Stopped { at, reason, backups_of_replaced }
 }
 
-// Real paths can't be found on this machine, so no entry can be saved safely.
-pub data NoProc {}
-
-pub fn real_path_of(entry_path: Path) -> Text {
-  io.real_path(entry_path) catch e {
-    // Without /proc, `real_path` calls every file missing. Asking about an open one tells why.
-    if e.reason is :missing and io.stat(entry_path)?.kind is some(:file) {
-      file = io.open(entry_path)
-      if FileInfo.real_path_of(file.handle) is :failed(:unsupported) { fail NoProc {} }
-    }
-
-    fail e
-  }
-}
-
 // A run that was killed, or whose last sync failed, may have replaced the entry only in memory, and
 // so may a `cp` of a backup. So call this before saying that an entry needs no change.
 pub fn sync_entry(path: Path) {
@@ -238,6 +223,3 @@ fn back_up(real_path: Str, contents: [u8], backups: Path, maker: Maker, taken: [
 }
 
 pub fn backup_path(backups: Path, name: Str) -> Path { "{backups}/{name}" }
-
-// An entry's backups go by the last name in its real path, whichever links lead there.
-pub fn file_name_in(path: Str) -> Text { Text(path.cut_last('/').1 else path) }
