@@ -2,7 +2,6 @@
 // a rewrite.
 import cli
 import io
-import system
 import user
 import ./aliases
 import ./amendments
@@ -10,6 +9,7 @@ import ./approval
 import ./backup_names { Maker }
 import ./loading { BadInput, Target, is_no_backup, is_read_from, load_entry, load_schema }
 import ./locations
+import ./report
 import ./review { Draft }
 import ./schema { Schema }
 import ./store { Replacement }
@@ -123,8 +123,8 @@ fn check(schema_path: Path, entry_paths: [Path]) -> u8 {
   for path in entry_paths {
     found = load_entry(path) catch failure {
       exit_code = match failure {
-        BadInput(e) => report(2, e.message)
-        io.Error(e) => report(2, e.unquoted())
+        BadInput(e) => report.unusable(e.message)
+        io.Error(e) => report.unusable(e.unquoted())
       }
 
       continue
@@ -202,7 +202,7 @@ fn rewrite_one(site_schema: Schema, target: Target, backups: Path, maker: Maker)
   match review.decide(site_schema, target.draft, target.entry.line) {
     :confirmed(line) => save([replacement_for(target, line)], backups, maker)
     :needs_no_change => sync_unchanged(target.location.path)
-    :declined => report(1, "{target.location.path} wasn't replaced")
+    :declined => report.declined([target.location.path])
   }
 }
 
@@ -263,8 +263,7 @@ fn rewrite_several(site_schema: Schema, targets: [Target], backups: Path, maker:
     return if save_code == 0 { sync_code } else { save_code }
   }
 
-  for path in unfinished { tell("{path} wasn't replaced") }
-  1
+  report.declined(unfinished)
 }
 
 spec fn comes_from_draft(site_schema: Schema, targets: [Target], replacement: Replacement) -> Bool {
@@ -277,61 +276,18 @@ spec fn comes_from_draft(site_schema: Schema, targets: [Target], replacement: Re
 
 // Returns the exit code.
 fn sync_unchanged(path: Path) -> u8 {
-  store.sync_entry(path) catch e {
-    return report(4, "{path} may not be safely on the disk: {e.unquoted()}")
-  }
-
+  store.sync_entry(path) catch e { return report.not_synced(path, e) }
   0
 }
 
 // Says what became of each entry, and returns the exit code.
 fn save(replacements: [Replacement], backups: Path, maker: Maker) -> u8 {
   saved = store.replace_lines(replacements, backups, maker) catch stopped {
-    return report_stop(replacements, stopped)
+    return report.stopped(replacements, stopped)
   }
 
-  for at, backup in saved { report_replaced(replacements[at].path, backup) }
+  for at, backup in saved { report.replaced(replacements[at].path, backup) }
   0
-}
-
-fn report_stop(replacements: [Replacement], stopped: store.Stopped) -> u8 {
-  for at, replacement in replacements {
-    if stopped.backups_of_replaced.get(at) is some(backup) {
-      report_replaced(replacement.path, backup)
-    } else if at == stopped.at {
-      report_unsaved(replacement.path, stopped.reason)
-    } else {
-      tell("{replacement.path} wasn't replaced")
-    }
-  }
-
-  if stopped.backups_of_replaced.is_empty() and stopped.reason is not :in_doubt(_, _) {
-    3
-  } else {
-    4
-  }
-}
-
-// This goes to standard error, so that a closed pipe can't make a saved change look failed.
-fn report_replaced(path: Path, backup: Str) {
-  tell("{path} is replaced, and its backup is {backup}")
-}
-
-fn report_unsaved(path: Path, failure: store.SaveError) {
-  match failure {
-    :changed => tell("{path} wasn't replaced, since it changed during the review")
-    :not_backed_up(e) => tell("{path} wasn't replaced, since its backup failed: {e.unquoted()}")
-    :not_replaced(e) => tell("{path} wasn't replaced: {e.unquoted()}")
-    :in_doubt(e, backup) =>
-      tell("{path} may or may not be replaced, and its backup is {backup}: {e.unquoted()}")
-  }
-}
-
-fn tell(message: Str) { Log.line("bootparams: {system.unquoted_line(message)}") }
-
-fn report(exit_code: u8, message: Str) -> u8 {
-  tell(message)
-  exit_code
 }
 
 fn main() -> u8 {
@@ -349,10 +305,10 @@ fn main() -> u8 {
       undo(options.schema.path(), files.map(file => file.path()), options.backups.path())
   } catch failure {
     match failure {
-      BadInput(e) => report(2, e.message)
-      amendments.OptionError(e) => report(2, e.message)
-      locations.NoProc(_) => report(2, "/proc must be mounted, to rewrite or undo an entry")
-      io.Error(e) => report(2, e.unquoted())
+      BadInput(e) => report.unusable(e.message)
+      amendments.OptionError(e) => report.unusable(e.message)
+      locations.NoProc(_) => report.unusable("/proc must be mounted, to rewrite or undo an entry")
+      io.Error(e) => report.unusable(e.unquoted())
     }
   }
 }

@@ -1,6 +1,7 @@
 // These tests run the real main on a simulated machine.
 import file_details
 import sim
+import system
 import server/scenarios {
   CommandResult, check_concurrent, power_loss, read_file, run_command, start_command, write_file,
 }
