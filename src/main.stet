@@ -3,15 +3,15 @@
 import cli
 import io
 import user
-import ./aliases
 import ./amendments
 import ./approval
-import ./backup_names { Maker }
+import ./backup_names
 import ./loading { BadInput, Target, is_no_backup, is_read_from, load_entry, load_schema }
 import ./locations
 import ./report
 import ./review { Draft }
 import ./schema { Schema }
+import ./session { is_shown_among_several }
 import ./store { Replacement }
 
 // An entry is only given a line that was confirmed, in a review of that entry's own line.
@@ -26,12 +26,6 @@ spec fn is_confirmed_alone(replacement: Replacement) -> Bool {
   last review.decide(current: reviewed) returned :confirmed(confirmed)
     and confirmed == replacement.line
     and reviewed == replacement.entry.line
-}
-
-spec fn is_shown_among_several(replacement: Replacement) -> Bool {
-  any review.show_entry(current: reviewed) returned :approved(shown) {
-    shown == replacement.line and reviewed == replacement.entry.line
-  }
 }
 
 // The question comes after all of the entries, and only if none has a problem.
@@ -138,11 +132,6 @@ fn check(schema_path: Path, entry_paths: [Path]) -> u8 {
   exit_code
 }
 
-fn replacement_for(target: Target, line: approval.Approved) -> Replacement {
-  location = target.location
-  Replacement { path: location.path, real_path: location.real_path, entry: target.entry, line }
-}
-
 fn rewrite(
   schema_path: Path,
   entry_paths: [Path],
@@ -157,8 +146,7 @@ fn rewrite(
   site_schema = load_schema(schema_path)
   requested = amendments.parse(site_schema, set, remove)
   targets = loading.for_rewrite(site_schema, entry_paths, backups, requested)
-  if targets is [target] { return rewrite_one(site_schema, target, backups, :rewrite) }
-  rewrite_several(site_schema, targets, backups, :rewrite)
+  session.review_and_save(site_schema, targets, backups, :rewrite)
 }
 
 spec fn is_amended(current: Str, draft: Draft) -> Bool {
@@ -169,8 +157,7 @@ spec fn is_amended(current: Str, draft: Draft) -> Bool {
 
 fn undo(schema_path: Path, entry_paths: [Path], backups: Path) -> u8 {
   // Each review starts from the line in that entry's own last backup.
-  claim before rewrite_one(_, target, _, _) { starts_from_backup(target, backups) }
-  claim before rewrite_several(_, targets, _, _) {
+  claim before session.review_and_save(_, targets, _, _) {
     every target in targets { starts_from_backup(target, backups) }
   }
 
@@ -179,8 +166,7 @@ fn undo(schema_path: Path, entry_paths: [Path], backups: Path) -> u8 {
 
   site_schema = load_schema(schema_path)
   targets = loading.for_undo(entry_paths, backups)
-  if targets is [target] { return rewrite_one(site_schema, target, backups, :undo) }
-  rewrite_several(site_schema, targets, backups, :undo)
+  session.review_and_save(site_schema, targets, backups, :undo)
 }
 
 spec fn starts_from_backup(target: Target, backups: Path) -> Bool {
@@ -192,102 +178,6 @@ spec fn starts_from_backup(target: Target, backups: Path) -> Bool {
         backup == store.backup_path(backups, name) and saved.line == target.draft.text
       }
   }
-}
-
-fn rewrite_one(site_schema: Schema, target: Target, backups: Path, maker: Maker) -> u8 {
-  claim before review.decide(_, draft, current) {
-    draft == target.draft and current == target.entry.line
-  }
-
-  match review.decide(site_schema, target.draft, target.entry.line) {
-    :confirmed(line) => save([replacement_for(target, line)], backups, maker)
-    :needs_no_change => sync_unchanged(target.location.path)
-    :declined => report.declined([target.location.path])
-  }
-}
-
-fn rewrite_several(site_schema: Schema, targets: [Target], backups: Path, maker: Maker) -> u8 {
-  claim before review.show_entry(_, draft, _, current) {
-    any target in targets { draft == target.draft and current == target.entry.line }
-  }
-
-  // Each entry gets the line from its own draft, even if another has the same line today.
-  claim before store.replace_lines(replacements, _) {
-    every replacement in replacements { comes_from_draft(site_schema, targets, replacement) }
-  }
-
-  // A line with a problem is never called good.
-  claim if succeeds and result == 0 and review.confirm_several never called {
-    every target in targets { approval.is_allowed(site_schema, target.entry.line) }
-  }
-
-  var replacements = List<Replacement>(), unfinished = List<Path>()
-  var has_problem = false, sync_code: u8 = 0
-  for at, target in targets {
-    invariant has_problem
-      or not replacements.is_empty()
-      or every done in targets[..at] { approval.is_allowed(site_schema, done.entry.line) }
-
-    invariant every replacement in replacements {
-      is_shown_among_several(replacement) and comes_from_draft(site_schema, targets, replacement)
-    }
-
-    invariant every replacement in replacements {
-      approval.is_allowed(site_schema, replacement.line.text)
-    }
-
-    match review.show_entry(
-      site_schema,
-      target.draft,
-      target.location.path.display(),
-      target.entry.line,
-    ) {
-      :approved(line) if line.text == target.entry.line => {
-        sync_code = max(sync_code, sync_unchanged(target.location.path))
-        continue
-      }
-      :approved(line) => replacements.push(replacement_for(target, line))
-      :refused(_) => has_problem = true
-    }
-
-    unfinished.push(target.location.path)
-  }
-
-  if has_problem {
-    review.say("No entry is replaced while any has a problem.")
-  } else if replacements.is_empty() {
-    review.say("No entry needs a change.")
-    return sync_code
-  } else if review.confirm_several(replacements.size, targets.size) {
-    save_code = save(replacements, backups, maker)
-    return if save_code == 0 { sync_code } else { save_code }
-  }
-
-  report.declined(unfinished)
-}
-
-spec fn comes_from_draft(site_schema: Schema, targets: [Target], replacement: Replacement) -> Bool {
-  any source in targets {
-    source.location.path == replacement.path
-      and source.entry == replacement.entry
-      and replacement.line.text == aliases.rewrite(site_schema, source.draft.text).text
-  }
-}
-
-// Returns the exit code.
-fn sync_unchanged(path: Path) -> u8 {
-  store.sync_entry(path) catch e { return report.not_synced(path, e) }
-  0
-}
-
-// Says what became of each entry, and returns the exit code.
-fn save(replacements: [Replacement], backups: Path, maker: Maker) -> u8 {
-  saved = store.replace_lines(replacements, backups, maker) catch stopped {
-    return report.stopped(replacements, stopped)
-  }
-
-  for at, backup in saved { report.replaced(replacements[at].path, backup) }
-  0
 }
 
 fn main() -> u8 {
