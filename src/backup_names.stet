@@ -31,7 +31,8 @@ pub fn parse(name: Str, maker: Maker) -> BackupName? {
   BackupName { entry_name, number }
 }
 
-pub fn is_backup(name: Str) -> Bool { Maker.all.any(maker => parse(name, maker) is not none) }
+// Whether either command could have given a backup this name.
+pub fn is_backup_name(name: Str) -> Bool { Maker.all.any(maker => parse(name, maker) is not none) }
 
 // For each entry's file name, the name of its highest-numbered backup that `rewrite` made.
 pub fn last_rewrites(names: [Text]) -> Map<Text, Text> {

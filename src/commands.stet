@@ -2,6 +2,7 @@
 import io
 import ./amendments
 import ./approval
+import ./backup_folder
 import ./backup_names
 import ./loading { BadInput, Target, load_entry, load_schema }
 import ./locations
@@ -88,7 +89,7 @@ spec fn starts_from_backup(target: Target, backups: Path) -> Bool {
       and real_path == target.location.real_path
       and backup_names.last_rewrites(names).get(locations.file_name_in(real_path)) is some(name)
       and any load_entry(backup) returned saved {
-        backup == store.backup_path(backups, name) and saved.line == target.draft.text
+        backup == backup_folder.path_of(backups, name) and saved.line == target.draft.text
       }
   }
 }

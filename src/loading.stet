@@ -7,13 +7,13 @@
 //   backup folder.
 import io
 import ./amendments { Amendments }
+import ./backup_folder { BackupCheck }
 import ./backup_names { Maker }
 import ./command_line
 import ./entry { Entry }
 import ./locations { Location }
 import ./review { Draft }
 import ./schema { Schema }
-import ./store
 
 // An input can't be used, for this reason.
 pub data BadInput { message: Text }
@@ -62,11 +62,11 @@ pub fn for_rewrite(
     targets.push(Target { location: locations.locate(path), entry: found, draft })
   }
 
-  linked = store.linked_backups(paths, backups)
+  backup_check = BackupCheck(backups, paths)
   for at, target in targets {
     invariant every checked in targets[..at] { is_no_backup(checked.location.path, backups) }
 
-    check_not_backup(target.location, backups, linked, :rewrite)
+    check_not_backup(target.location, backup_check, :rewrite)
   }
 
   // An entry on its own needs no file name to be reviewed, so it may be a pipe.
@@ -81,23 +81,23 @@ pub fn for_rewrite(
 // Each draft is the line in the last backup that `rewrite` made of the entry.
 pub fn for_undo(paths: [Path], backups: Path) -> List<Target> {
   // Without the lock, a rewrite could come between reading an entry and choosing its backup.
-  (_lock, names) = (store.lock_to_read(backups), io.list_names(backups)) catch e {
+  (_lock, names) = (backup_folder.lock_to_read(backups), io.list_names(backups)) catch e {
     _ = load_distinct(paths)  // What's wrong with an entry comes first, as in `rewrite`.
     fail BadInput { message: "{paths[0]} has no backup to go back to: {backups}: {e.reason}" }
   }
 
   (entries, located) = load_distinct(paths)
-  linked = store.linked_backups(paths, backups)
+  backup_check = BackupCheck(backups, paths)
   last_rewrites = backup_names.last_rewrites(names)
   var targets = List<Target>()
   for at, location in located {
     invariant every target in targets { is_read_from(target.location.path, target.entry) }
     invariant every target in targets { is_no_backup(target.location.path, backups) }
 
-    check_not_backup(location, backups, linked, :undo)
+    check_not_backup(location, backup_check, :undo)
     name = last_rewrites.get(location.file_name())
       else fail BadInput { message: "{location.path} has no backup that rewrite made in {backups}" }
-    backup = store.backup_path(backups, name)
+    backup = backup_folder.path_of(backups, name)
     draft = Draft { text: load_entry(backup).line, notes: ["the line is taken from {backup}"] }
     targets.push(Target { location, entry: entries[at], draft })
   }
@@ -129,17 +129,17 @@ fn check_parses(path: Path, found: Entry) {
   _ = command_line.parse(found.line) catch e { fail BadInput { message: "{path}: {e.message}" } }
 }
 
-fn check_not_backup(location: Location, backups: Path, linked: Set<Text>, maker: Maker) {
-  if store.is_backup(location.path, location.real_path, backups, linked) {
-    fail BadInput {
-      message: "{location.path} is one of the backups in {backups}, which {maker.name} never changes",
-    }
+fn check_not_backup(location: Location, backup_check: BackupCheck, maker: Maker) {
+  if not backup_check.is_backup(location) { return }
+  backups = backup_check.folder
+  fail BadInput {
+    message: "{location.path} is one of the backups in {backups}, which {maker.name} never changes",
   }
 }
 
 pub spec fn is_no_backup(path: Path, backups: Path) -> Bool {
-  any store.is_backup(path: checked, backups: folder) returned false {
-    checked == path and folder == backups
+  any BackupCheck.is_backup(backup_check, checked) returned false {
+    checked.path == path and backup_check.folder == backups
   }
 }
 

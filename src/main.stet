@@ -5,6 +5,7 @@ import io
 import user
 import ./amendments
 import ./approval
+import ./backup_folder
 import ./commands
 import ./loading { BadInput, is_no_backup, is_read_from, load_schema }
 import ./locations
@@ -53,7 +54,7 @@ claim before store.replace_lines(replacements, _) {
 
 claim never uses files except [
   files.read,
-  store.lock_to_read,
+  backup_folder.lock_to_read,
   store.replace_lines,
   io.sync,
   io.sync_parent,

@@ -1,10 +1,10 @@
 // Replaces boot entries, once all their backups are safely on the disk. Nothing else writes to an
 // entry.
 import file_changes { Snapshot }
-import file_details
 import io
 import system
 import ./approval { Approved }
+import ./backup_folder
 import ./backup_names { Maker }
 import ./entry { Entry }
 import ./locations { file_name_in }
@@ -68,8 +68,10 @@ pub fn replace_lines(replacements: [Replacement], backups: Path, maker: Maker) -
     Snapshot.replace_if_unchanged,
   ]
 
-  // Runs take turns, so that two don't choose the same name for their backups.
-  _lock = lock_folder(backups) catch e { fail Stopped { at: 0, reason: :not_backed_up(e) } }
+  _lock = backup_folder.lock_to_save(backups) catch e {
+    fail Stopped { at: 0, reason: :not_backed_up(e) }
+  }
+
   check_unchanged(replacements, first: 0)
   saved = back_up_all(replacements, backups, maker)
   for at, replacement in replacements {
@@ -138,57 +140,6 @@ fn sync_way_to(path: Path) {
   }
 }
 
-fn lock_folder(folder: Path) -> io.Lock {
-  io.make_folders(folder)
-  io.lock(folder)
-}
-
-// While this is held, no run is saving with these backups. It doesn't make a missing folder.
-pub fn lock_to_read(backups: Path) -> io.Lock { io.Folder.open_to_read(backups).lock(shared: true) }
-
-// Whether replacing this entry would change one of the folder's backups. `linked` comes from
-// `linked_backups`.
-pub fn is_backup(path: Path, real_path: Str, backups: Path, linked: Set<Text>) -> Bool {
-  names = [file_name_in(real_path), file_name_in(path.display())]
-  linked.has(real_path) or names.any(name => {
-    backup_names.is_backup(name) and is_replaced_with(backup_path(backups, name), path)
-  })
-}
-
-// Another hard link keeps the old contents. But a file with one link may have two real paths, if
-// its folder is mounted twice.
-fn is_replaced_with(other: Path, path: Path) -> Bool {
-  io.is_same_file(other, path)
-    and (file_details.metadata(path, follow: true)?.links == 1
-      or io.real_path(other) == io.real_path(path))
-}
-
-// The real paths of the backups that somebody has made into symbolic links. A link is of no use if
-// it leads out of the folder, so they're only looked for if one of these entries is in it.
-pub fn linked_backups(entries: [Path], backups: Path) -> Set<Text> {
-  is_needed = entries.any(path => {
-    io.is_within(path, backups) catch io.Error { reason: :not_folder | :denied | :invalid, .. } {
-      false
-    }
-  })
-
-  var linked = Set<Text>()
-  if not is_needed or io.stat(backups)?.kind is not some(:folder) { return linked }
-  for item in io.list(backups) {
-    if item.stat.kind is not :link or not backup_names.is_backup(item.name) { continue }
-    real_path = io.real_path(backup_path(backups, item.name)) catch io.Error {
-      reason: :missing | :not_folder | :denied | :invalid,
-      ..,
-    } {
-      continue
-    }
-
-    linked.add(real_path)
-  }
-
-  linked
-}
-
 fn back_up_all(replacements: [Replacement], backups: Path, maker: Maker) -> List<Text> {
   taken = {
     sync_way_to(backups)
@@ -217,9 +168,7 @@ fn back_up(real_path: Str, contents: [u8], backups: Path, maker: Maker, taken: [
   }
 
   name = backup_names.next(file_name_in(real_path), maker, taken)
-  backup = backup_path(backups, name)
+  backup = backup_folder.path_of(backups, name)
   io.save_new_private(backup, contents)
   backup.display()
 }
-
-pub fn backup_path(backups: Path, name: Str) -> Path { "{backups}/{name}" }
