@@ -72,25 +72,23 @@ pub fn replace_lines(replacements: [Replacement], backups: Path, maker: Maker) -
     fail Stopped { at: 0, reason: :not_backed_up(e) }
   }
 
-  check_unchanged(replacements, first: 0)
+  for at, replacement in replacements {
+    check_unchanged(replacement) catch reason { fail Stopped { at, reason } }
+  }
+
   saved = back_up_all(replacements, backups, maker)
   for at, replacement in replacements {
     sync_way_to(replacement.path) catch e { fail Stopped { at, reason: :not_replaced(e) } }
   }
 
-  // The backups took a while. Replacing the first entry will find a change to that one.
-  check_unchanged(replacements, first: 1)
-  for at, replacement in replacements {
-    check_unmoved(replacement, at, backups_of_replaced: saved[..at])
-    original = Snapshot { bytes: replacement.old_bytes() }
-    new_bytes = replacement.entry.with_line(replacement.line.text)
-    original.replace_if_unchanged(replacement.path, new_bytes) catch e {
-      reason: SaveError = match e.reason {
-        :changed => :changed
-        :other => :in_doubt(e, saved[at])
-        else => :not_replaced(e)
-      }
+  // The backups took a while, and a change to any entry since then should still stop them all.
+  // The first entry needs no second look here, since replacing it is the very next step.
+  for at in 1..replacements.size {
+    check_unchanged(replacements[at]) catch reason { fail Stopped { at, reason } }
+  }
 
+  for at, replacement in replacements {
+    replace_entry(replacement, saved[at]) catch reason {
       fail Stopped { at, reason, backups_of_replaced: saved[..at] }
     }
   }
@@ -98,28 +96,35 @@ pub fn replace_lines(replacements: [Replacement], backups: Path, maker: Maker) -
   saved
 }
 
-fn check_unchanged(replacements: [Replacement], first: Size) {
-  for at in first..replacements.size {
-    current = file_changes.snapshot(replacements[at].path) catch e {
-      fail Stopped { at, reason: :not_replaced(e) }
-    }
-
-    if current.bytes != replacements[at].old_bytes() { fail Stopped { at, reason: :changed } }
-    check_unmoved(replacements[at], at)
-  }
+// Fails with :changed unless the entry is still the same file, with the bytes that were read.
+fn check_unchanged(replacement: Replacement) {
+  current = file_changes.snapshot(replacement.path) catch e { fail SaveError.not_replaced(e) }
+  if current.bytes != replacement.old_bytes() { fail SaveError.changed }
+  check_unmoved(replacement)
 }
 
 // If a link has moved, the backup isn't that of the file it leads to now, even if their bytes
 // match.
-fn check_unmoved(replacement: Replacement, at: Size, backups_of_replaced: [Text] = []) {
-  reason: SaveError = {
-    if io.real_path(replacement.path) == replacement.real_path { return }
-    SaveError.changed
-  } catch e {
-    if e.reason is :missing { SaveError.changed } else { SaveError.not_replaced(e) }
+fn check_unmoved(replacement: Replacement) {
+  real_path = io.real_path(replacement.path) catch e {
+    fail if e.reason is :missing { SaveError.changed } else { SaveError.not_replaced(e) }
   }
 
-  fail Stopped { at, reason, backups_of_replaced }
+  if real_path != replacement.real_path { fail SaveError.changed }
+}
+
+// This finds any change that `check_unchanged` would, before it writes.
+fn replace_entry(replacement: Replacement, backup: Str) {
+  check_unmoved(replacement)
+  original = Snapshot { bytes: replacement.old_bytes() }
+  new_bytes = replacement.entry.with_line(replacement.line.text)
+  original.replace_if_unchanged(replacement.path, new_bytes) catch e {
+    match e.reason {
+      :changed => fail SaveError.changed
+      :other => fail SaveError.in_doubt(e, backup)
+      else => fail SaveError.not_replaced(e)
+    }
+  }
 }
 
 // A run that was killed, or whose last sync failed, may have replaced the entry only in memory, and
