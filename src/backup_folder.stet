@@ -19,7 +19,7 @@ pub fn lock_to_read(folder: Path) -> io.Lock { io.Folder.open_to_read(folder).lo
 // that may take a look at every file there.
 pub type BackupCheck {
   pub readonly folder: Path,
-  entries: [Path],
+  pub readonly entries: [Path],
   linked: Set<Text>,  // the real paths of the backups that somebody has made into symbolic links
 }
 

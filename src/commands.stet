@@ -2,10 +2,7 @@
 import io
 import ./amendments
 import ./approval
-import ./backup_folder
-import ./backup_names
-import ./loading { BadInput, Target, load_entry, load_schema }
-import ./locations
+import ./loading { BadInput, load_entry, load_schema }
 import ./report
 import ./review { Draft }
 import ./session
@@ -72,7 +69,7 @@ spec fn is_amended(current: Str, draft: Draft) -> Bool {
 pub fn undo(schema_path: Path, entry_paths: [Path], backups: Path) -> u8 {
   // Each review starts from the line in that entry's own last backup.
   claim before session.review_and_save(_, targets, _, _) {
-    every target in targets { starts_from_backup(target, backups) }
+    every target in targets { loading.starts_from_backup(target, backups) }
   }
 
   // What it saves isn't named as a rewrite's backup.
@@ -81,15 +78,4 @@ pub fn undo(schema_path: Path, entry_paths: [Path], backups: Path) -> u8 {
   site_schema = load_schema(schema_path)
   targets = loading.for_undo(entry_paths, backups)
   session.review_and_save(site_schema, targets, backups, :undo)
-}
-
-spec fn starts_from_backup(target: Target, backups: Path) -> Bool {
-  last io.list_names(backups) returned names and any io.real_path(path) returned real_path {
-    path == target.location.path
-      and real_path == target.location.real_path
-      and backup_names.last_rewrites(names).get(locations.file_name_in(real_path)) is some(name)
-      and any load_entry(backup) returned saved {
-        backup == backup_folder.path_of(backups, name) and saved.line == target.draft.text
-      }
-  }
 }

@@ -86,43 +86,66 @@ pub fn for_undo(paths: [Path], backups: Path) -> List<Target> {
     fail BadInput { message: "{paths[0]} has no backup to go back to: {backups}: {e.reason}" }
   }
 
-  (entries, located) = load_distinct(paths)
+  entries = load_distinct(paths)
   backup_check = BackupCheck(backups, paths)
   last_rewrites = backup_names.last_rewrites(names)
   var targets = List<Target>()
-  for at, location in located {
+  for loaded in entries {
     invariant every target in targets { is_read_from(target.location.path, target.entry) }
     invariant every target in targets { is_no_backup(target.location.path, backups) }
+    invariant every target in targets { starts_from_backup(target, backups) }
 
+    location = loaded.location
     check_not_backup(location, backup_check, :undo)
     name = last_rewrites.get(location.file_name())
       else fail BadInput { message: "{location.path} has no backup that rewrite made in {backups}" }
     backup = backup_folder.path_of(backups, name)
     draft = Draft { text: load_entry(backup).line, notes: ["the line is taken from {backup}"] }
-    targets.push(Target { location, entry: entries[at], draft })
+    ready = Target { location, entry: loaded.entry, draft }
+    prove locations.is_located(location) and not location.is_pipe
+    prove last_rewrites.get(locations.file_name_in(location.real_path)) == name
+    prove last io.list_names(backups) returned listed and listed == names
+    prove starts_from_backup(ready, backups)
+    targets.push(ready)
   }
 
   targets
 }
 
+pub spec fn starts_from_backup(target: Target, backups: Path) -> Bool {
+  last io.list_names(backups) returned names and any io.real_path(path) returned real_path {
+    path == target.location.path
+      and real_path == target.location.real_path
+      and backup_names.last_rewrites(names).get(locations.file_name_in(real_path)) is some(name)
+      and any load_entry(backup) returned saved {
+        backup == backup_folder.path_of(backups, name) and saved.line == target.draft.text
+      }
+  }
+}
+
+data Loaded { location: Location, entry: Entry }
+
 // Reads and locates entries that each need a file name of their own.
-fn load_distinct(paths: [Path]) -> (List<Entry>, List<Location>) {
-  claim if succeeds and result is (entries, located) {
-    entries.size == paths.size
-      and located.size == paths.size
-      and (every at, found in entries { is_read_from(paths[at], found) })
-      and every at, location in located { location.path == paths[at] }
+fn load_distinct(paths: [Path]) -> List<Loaded> {
+  claim if succeeds {
+    result.size == paths.size and every at, loaded in result {
+      loaded.location.path == paths[at]
+        and is_read_from(paths[at], loaded.entry)
+        and locations.is_located(loaded.location)
+    }
   }
 
-  var entries = List<Entry>(), located = List<Location>(), names = FileNames()
+  var entries = List<Entry>()
   for path in paths { entries.push(load_entry(path)) }
-  for path in paths {
-    location = locations.locate(path)
+
+  var all_loaded = List<Loaded>(), names = FileNames()
+  for at, found in take entries {
+    location = locations.locate(paths[at])
     names.add(location)
-    located.push(location)
+    all_loaded.push(Loaded { location, entry: found })
   }
 
-  (entries, located)
+  all_loaded
 }
 
 fn check_parses(path: Path, found: Entry) {
@@ -130,6 +153,8 @@ fn check_parses(path: Path, found: Entry) {
 }
 
 fn check_not_backup(location: Location, backup_check: BackupCheck, maker: Maker) {
+  proved require backup_check.entries.has(location.path)
+
   if not backup_check.is_backup(location) { return }
   backups = backup_check.folder
   fail BadInput {

@@ -13,10 +13,7 @@ pub data NoProc {}
 
 // The entry has just been read, so if it has no real path, it's taken for a pipe.
 pub fn locate(path: Path) -> Location {
-  claim if succeeds { result.path == path }
-  claim if succeeds and not result.is_pipe {
-    any io.real_path(asked) returned real_path { asked == path and real_path == result.real_path }
-  }
+  claim if succeeds { result.path == path and is_located(result) }
 
   real_path = io.real_path(path) catch io.Error { reason: :missing, .. } {
     if is_hidden_by_missing_proc(path) { fail NoProc {} }
@@ -24,6 +21,12 @@ pub fn locate(path: Path) -> Location {
   }
 
   Location { path, real_path }
+}
+
+pub spec fn is_located(location: Location) -> Bool {
+  location.is_pipe or any io.real_path(path) returned real_path {
+    path == location.path and real_path == location.real_path
+  }
 }
 
 // Without /proc, `real_path` calls every file missing. Asking about an open one tells why.
@@ -35,6 +38,8 @@ fn is_hidden_by_missing_proc(path: Path) -> Bool {
 
 // The name that the entry's backups go by, whichever links lead to it. A pipe has none.
 pub fn Location.file_name(self) -> Text {
+  claim if succeeds { not @is_pipe and result == file_name_in(@real_path) }
+
   if @is_pipe { fail io.error(@path, :missing) }
   file_name_in(@real_path)
 }
