@@ -39,6 +39,10 @@ pub spec fn is_read_from(path: Path, original: Entry) -> Bool {
   }
 }
 
+spec fn is_replaceable(target: Target, backups: Path) -> Bool {
+  is_read_from(target.location.path, target.entry) and is_no_backup(target.location.path, backups)
+}
+
 // Each draft is the entry's own line, with the options applied.
 pub fn for_rewrite(
   site_schema: Schema,
@@ -46,6 +50,10 @@ pub fn for_rewrite(
   backups: Path,
   requested: Amendments,
 ) -> List<Target> {
+  claim if succeeds {
+    every target in result { is_replaceable(target, backups) }
+  }
+
   var targets = List<Target>()
   for path in paths {
     invariant every target in targets { is_read_from(target.location.path, target.entry) }
@@ -80,6 +88,10 @@ pub fn for_rewrite(
 
 // Each draft is the line in the last backup that `rewrite` made of the entry.
 pub fn for_undo(paths: [Path], backups: Path) -> List<Target> {
+  claim if succeeds {
+    every target in result { is_replaceable(target, backups) }
+  }
+
   // Without the lock, a rewrite could come between reading an entry and choosing its backup.
   (_lock, names) = (backup_folder.lock_to_read(backups), io.list_names(backups)) catch e {
     _ = load_distinct(paths)  // What's wrong with an entry comes first, as in `rewrite`.
@@ -99,14 +111,10 @@ pub fn for_undo(paths: [Path], backups: Path) -> List<Target> {
     check_not_backup(location, backup_check, :undo)
     name = last_rewrites.get(location.file_name())
       else fail BadInput { message: "{location.path} has no backup that rewrite made in {backups}" }
+    prove locations.is_located(location) and not location.is_pipe
     backup = backup_folder.path_of(backups, name)
     draft = Draft { text: load_entry(backup).line, notes: ["the line is taken from {backup}"] }
-    ready = Target { location, entry: loaded.entry, draft }
-    prove locations.is_located(location) and not location.is_pipe
-    prove last_rewrites.get(locations.file_name_in(location.real_path)) == name
-    prove last io.list_names(backups) returned listed and listed == names
-    prove starts_from_backup(ready, backups)
-    targets.push(ready)
+    targets.push(Target { location, entry: loaded.entry, draft })
   }
 
   targets

@@ -19,6 +19,15 @@ pub fn review_and_save(site_schema: Schema, targets: [Target], backups: Path, ma
     any target in targets { draft == target.draft and current == target.entry.line }
   }
 
+  // Only these entries are saved, and only with lines that the schema allows.
+  claim before store.replace_lines(replacements, _) {
+    every replacement in replacements {
+      approval.is_allowed(site_schema, replacement.line.text) and any target in targets {
+        target.location.path == replacement.path and target.entry == replacement.entry
+      }
+    }
+  }
+
   // Among several, each gets the line from its own draft, even if another has the same line today.
   claim before store.replace_lines(replacements, _) {
     targets.size == 1
