@@ -1,4 +1,4 @@
-// What a rewrite may do to a line, and what it must never do to the settings on it.
+// What replacing aliases may do to a line, and what it must never do to the settings on it.
 part of aliases
 
 pub spec fn is_alias(schema: Schema, parameter: Parameter) -> Bool {
@@ -56,7 +56,7 @@ spec fn is_redundant(schema: Schema, parameters: [Parameter], at: Int) -> Bool {
 }
 
 // `after` has the parameters of `before` that aren't redundant, each once and in order.
-pub spec fn is_rewrite(
+pub spec fn has_aliases_replaced(
   schema: Schema,
   before: [Parameter],
   after: [Parameter],
@@ -93,7 +93,7 @@ pub proof fn no_setting_is_lost(schema: Schema, text: Str, names: [List<u8>], na
   // The kernel is told the same things in the same order, though one that was said twice running
   // may be said once. So each keeps its neighbors, as `hugepages` needs its `hugepagesz`.
   claim if command_line.parse(text) returns old_line
-      and command_line.parse(rewrite(schema, text).text) returns new_line {
+      and command_line.parse(replace_in(schema, text).text) returns new_line {
     settings_in(schema, new_line.kernel_parameters()).deduped()
       == settings_in(schema, old_line.kernel_parameters()).deduped()
   }
@@ -101,7 +101,7 @@ pub proof fn no_setting_is_lost(schema: Schema, text: Str, names: [List<u8>], na
   // Of any names that override each other, as `ro` and `rw` do, the same one wins, with the same
   // value. So no setting appears or vanishes either.
   claim if command_line.parse(text) returns old_line
-      and command_line.parse(rewrite(schema, text).text) returns new_line {
+      and command_line.parse(replace_in(schema, text).text) returns new_line {
     last_word(settings_in(schema, new_line.kernel_parameters()), names)
       == last_word(settings_in(schema, old_line.kernel_parameters()), names)
   }
@@ -109,13 +109,13 @@ pub proof fn no_setting_is_lost(schema: Schema, text: Str, names: [List<u8>], na
   // A name keeps all of its values, in order, as `console` has to. It can only lose repeats of its
   // one value.
   claim if command_line.parse(text) returns old_line
-      and command_line.parse(rewrite(schema, text).text) returns new_line {
+      and command_line.parse(replace_in(schema, text).text) returns new_line {
     before = only(settings_in(schema, old_line.kernel_parameters()), name)
     after = only(settings_in(schema, new_line.kernel_parameters()), name)
     after == before or every setting in before + after { before.first() == setting }
   }
 
-  proposal = rewrite(schema, text)
+  proposal = replace_in(schema, text)
   if command_line.parse(text) returns old_line
       and command_line.parse(proposal.text) returns new_line {
     before = old_line.kernel_parameters()

@@ -14,7 +14,7 @@ pub type Action =
 
 pub data Change { parameter: Parameter, replacement: Text, action: Action }
 
-pub data Rewrite {
+pub data Proposal {
   text: Text,
   changes: List<Change>,
 
@@ -117,7 +117,7 @@ fn renamed(parameter: Parameter, name: Str) -> Parameter {
   Parameter { ..parameter, spelling: "{quote}{name}{rest}" }
 }
 
-pub fn rewrite(schema: Schema, text: Str) -> Rewrite {
+pub fn replace_in(schema: Schema, text: Str) -> Proposal {
   // A line that can't be parsed, or that has no alias, is left exactly as it is.
   claim if command_line.parse(text) fails { result.text == text }
   claim if command_line.parse(text) returns line {
@@ -132,23 +132,27 @@ pub fn rewrite(schema: Schema, text: Str) -> Rewrite {
   // Nothing changes but the aliases among the kernel's parameters.
   claim if command_line.parse(text) returns before
       and command_line.parse(result.text) returns after {
-    is_rewrite(schema, before.kernel_parameters(), after.kernel_parameters(), result.origins)
-      and after.parameters[after.kernel_count()..] == before.parameters[before.kernel_count()..]
+    has_aliases_replaced(
+      schema,
+      before.kernel_parameters(),
+      after.kernel_parameters(),
+      result.origins,
+    ) and after.parameters[after.kernel_count()..] == before.parameters[before.kernel_count()..]
   }
 
-  line = command_line.parse(text) catch _ { return Rewrite { text, changes: [] } }
-  Replaced { parameters, changes, origins } = replace_aliases(schema, line.kernel_parameters())
+  line = command_line.parse(text) catch _ { return Proposal { text, changes: [] } }
+  Replaced { parameters, changes, origins } = replace_among(schema, line.kernel_parameters())
   proof stays_separate(schema, line.kernel_parameters(), parameters, origins)
   new_line = CommandLine { ..line, parameters: parameters + line.parameters[line.kernel_count()..] }
   new_text = new_line.print()
   proof command_line.parsing_undoes_printing(new_line, new_text)
-  Rewrite { text: new_text, changes, origins }
+  Proposal { text: new_text, changes, origins }
 }
 
 data Replaced { parameters: List<Parameter>, changes: List<Change>, origins: ProofOnly<List<Size>> }
 
-fn replace_aliases(schema: Schema, original: [Parameter]) -> Replaced {
-  claim is_rewrite(schema, original, result.parameters, result.origins)
+fn replace_among(schema: Schema, original: [Parameter]) -> Replaced {
+  claim has_aliases_replaced(schema, original, result.parameters, result.origins)
   claim keeps_gaps(original, result.parameters, result.origins)
   claim if every parameter in original { not is_alias(schema, parameter) } {
     result.parameters == original

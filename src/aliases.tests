@@ -10,38 +10,38 @@ const site = """
   max_bytes=1000000  # so that a generated line isn't refused for its length
   """
 
-fn rewritten(text: Str) -> Text { rewrite(schema.parse(site), text).text }
+fn replaced(text: Str) -> Text { replace_in(schema.parse(site), text).text }
 
 fn actions(text: Str) -> List<Action> {
-  rewrite(schema.parse(site), text).changes.map(change => change.action)
+  replace_in(schema.parse(site), text).changes.map(change => change.action)
 }
 
 test "an alias is renamed in place, and keeps its quoting" {
-  expect rewritten(`read-only  old_name="a b" x `) == `ro  new_name="a b" x `
-  expect rewritten(`"oldest=a b" "read_only"`) == `"new_name=a b" "ro"`
-  expect rewritten("old_name=old_name old_name=2") == "new_name=old_name new_name=2"
+  expect replaced(`read-only  old_name="a b" x `) == `ro  new_name="a b" x `
+  expect replaced(`"oldest=a b" "read_only"`) == `"new_name=a b" "ro"`
+  expect replaced("old_name=old_name old_name=2") == "new_name=old_name new_name=2"
 }
 
 test "an alias that repeats its replacement is dropped, if it's right beside it" {
-  expect rewritten(`old_name="1" ro read_only new-name=1 oldest=1 old_name=1`)
+  expect replaced(`old_name="1" ro read_only new-name=1 oldest=1 old_name=1`)
     == "new_name=\"1\" ro new-name=1 new_name=1"
-  expect rewritten(`old_name="1" new-name=1 oldest=1 read_only ro`) == "new-name=1 ro"
+  expect replaced(`old_name="1" new-name=1 oldest=1 read_only ro`) == "new-name=1 ro"
   expect actions("old_name=1 new_name=1") == [:drop]
-  expect rewrite(schema.parse(site), "ro read_only").changes[0].message()
+  expect replace_in(schema.parse(site), "ro read_only").changes[0].message()
     == "read_only is dropped, since ro already says the same"
 }
 
 test "an alias with another parameter between it and its replacement is renamed, not dropped" {
-  expect rewritten("ro rw read_only") == "ro rw ro"
-  expect rewritten("read_only rw ro") == "ro rw ro"
-  expect rewritten("ro rw read_only rw ro") == "ro rw ro rw ro"
-  expect rewritten(`old_name="1" ro new-name=1 read_only`) == `new_name="1" ro new-name=1 ro`
+  expect replaced("ro rw read_only") == "ro rw ro"
+  expect replaced("read_only rw ro") == "ro rw ro"
+  expect replaced("ro rw read_only rw ro") == "ro rw ro rw ro"
+  expect replaced(`old_name="1" ro new-name=1 read_only`) == `new_name="1" ro new-name=1 ro`
 }
 
 test "an alias whose meaning depends on its place is renamed, though its replacement follows" {
   // Each count is of the page size that comes before it.
   pages = schema.parse("hugepagesz enum 1G 2M\nhugepages int\nnr_hugepages alias hugepages")
-  expect rewrite(pages, "hugepagesz=1G nr_hugepages=4 hugepagesz=2M hugepages=4").text
+  expect replace_in(pages, "hugepagesz=1G nr_hugepages=4 hugepagesz=2M hugepages=4").text
     == "hugepagesz=1G hugepages=4 hugepagesz=2M hugepages=4"
 }
 
@@ -53,13 +53,13 @@ test "an alias that disagrees with another name is left for the administrator" {
     "old_name new_name=",
   )
 
-  expect rewritten(text) == text and actions(text).has(:conflict)
+  expect replaced(text) == text and actions(text).has(:conflict)
   expect approval.judge(schema.parse(site), text) is :refused(_)
 }
 
 test "init's arguments, and a line that can't be parsed, are left alone" {
-  expect rewritten("read_only -- ro old_name") == "ro -- ro old_name"
-  expect rewritten(`read_only x="`) == `read_only x="`
+  expect replaced("read_only -- ro old_name") == "ro -- ro old_name"
+  expect replaced(`read_only x="`) == `read_only x="`
 }
 
 table Name | text: Str {
@@ -98,15 +98,15 @@ fn values_given(text: Str) -> List<Text?> {
   found
 }
 
-test "a rewrite keeps every setting, and leaves an alias only where names disagree" (
+test "replacing aliases keeps every setting, and leaves an alias only where names disagree" (
   words: List<Word>,
 ) {
   text = words.map(word => word.spelling()).join(" ")
-  after = rewritten(text)
+  after = replaced(text)
   expect values_given(after) == values_given(text)
   expect after.count("ro") == text.count("ro")
   expect after.ends_with("ro") == text.ends_with("ro")  // The same setting has the last word.
-  expect rewritten(after) == after
+  expect replaced(after) == after
 
   named = words.filter(word => word.name is not :other)
   is_disputed = named.any(a => named.any(b => a.name != b.name and a.value != b.value))

@@ -19,7 +19,7 @@ spec fn Amendments.is_set(self, schema: Schema, word: Text) -> Bool {
 
 spec fn Amendments.is_removed(self, schema: Schema, word: Text) -> Bool {
   any removal in @removals {
-    removal.name.bytes == setting_in(schema, word)
+    removal.setting.bytes == setting_in(schema, word)
       and (removal.value is none or removal.value?.bytes == value_in(word.bytes))
   }
 }
@@ -58,7 +58,7 @@ pub proof fn a_second_run_changes_nothing(
 
   // These are the first run's steps, in which each line is parsed.
   require requested.apply(schema, text).text == amended
-  require aliases.rewrite(schema, amended).text == proposed
+  require aliases.replace_in(schema, amended).text == proposed
   require command_line.parse(text) returns _, command_line.parse(amended) returns _
 
   claim if command_line.parse(proposed) returns line {
@@ -66,7 +66,7 @@ pub proof fn a_second_run_changes_nothing(
   }
 
   claim if command_line.parse(proposed) returns _ and approval.is_allowed(schema, proposed) {
-    aliases.rewrite(schema, requested.apply(schema, proposed).text).text == proposed
+    aliases.replace_in(schema, requested.apply(schema, proposed).text).text == proposed
   }
 
   if command_line.parse(text) returns old_line
@@ -74,7 +74,7 @@ pub proof fn a_second_run_changes_nothing(
       and command_line.parse(proposed) returns after {
     new_words = words_in(before.kernel_parameters())
     is_met_once_applied(requested, schema, words_in(old_line.kernel_parameters()), new_words)
-    origins = aliases.rewrite(schema, amended).origins
+    origins = aliases.replace_in(schema, amended).origins
     aliases_keep_it_met(
       requested,
       schema,

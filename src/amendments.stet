@@ -10,8 +10,8 @@ import ./schema { Schema }
 
 part amendment_rules, proofs/amendments
 
-// With no value, it's of every parameter that has the name.
-data Removal { name: Text, value: Text? }
+// `setting` is a `setting_key`. With no value, every parameter that has that key is removed.
+data Removal { setting: Text, value: Text? }
 
 pub type Amendments {
   sets: List<Parameter>,  // in the options' order, each with one space before it
@@ -22,8 +22,9 @@ pub type Amendments {
 // An option can't be used, for this reason.
 pub data OptionError { message: Text }
 
-// Every name in this module is such a key, so names can be compared.
-fn name_of(schema: Schema, parameter: Parameter) -> Text {
+// Identifies what a parameter sets, whether it's written with a dash, an underscore or an old name.
+// This module only compares names, or looks them up, by this key.
+fn setting_key(schema: Schema, parameter: Parameter) -> Text {
   claim result.bytes == setting_in(schema, parameter.spelling)
 
   schema.current_key(parameter.name())
@@ -40,16 +41,16 @@ pub fn parse(schema: Schema, set_arguments: [Text], remove_arguments: [Text]) ->
   }
 
   sets = set_arguments.map(argument => parameter_to_set(schema, argument))
-  set_names = Set.of(sets.map(parameter => name_of(schema, parameter)))
+  set_keys = Set.of(sets.map(parameter => setting_key(schema, parameter)))
   var removals = Set<Removal>()
   for argument in remove_arguments {
     parameter = parameter_in("--remove", argument)
-    name = name_of(schema, parameter)
-    if set_names.has(name) {
-      fail OptionError { message: "--remove {argument}: {name} is both set and removed" }
+    setting = setting_key(schema, parameter)
+    if set_keys.has(setting) {
+      fail OptionError { message: "--remove {argument}: {setting} is both set and removed" }
     }
 
-    _ = removals.add(Removal { name, value: parameter.value() })
+    _ = removals.add(Removal { setting, value: parameter.value() })
   }
 
   Amendments { sets, removals }
@@ -90,8 +91,8 @@ fn parameter_in(option: Str, argument: Str) -> Parameter {
 
 pub fn Amendments.is_empty(self) -> Bool { @sets.is_empty() and @removals.is_empty() }
 
-fn Amendments.removes(self, name: Str, value: Str?) -> Bool {
-  @removals.has(Removal { name, value: none }) or @removals.has(Removal { name, value })
+fn Amendments.removes(self, setting: Str, value: Str?) -> Bool {
+  @removals.has(Removal { setting, value: none }) or @removals.has(Removal { setting, value })
 }
 
 pub data Amended {
@@ -123,15 +124,15 @@ pub fn Amendments.apply(self, schema: Schema, text: Str) -> Amended {
   if @is_empty() { return Amended { text } }
   line = command_line.parse(text) catch _ { return Amended { text } }
   plans = plans_for(schema, @sets, line.kernel_parameters())
-  (kept, removed) = @apply_in_place(schema, plans, line.kernel_parameters())
+  Applied { kept, removed } = @apply_to_existing(schema, plans, line.kernel_parameters())
   var appended = List<Parameter>(), added = List<Parameter>()
   for at, set in @sets {
     invariant appended == @sets[..at].filter(done => is_appended(schema, plans, done))
 
-    name = name_of(schema, set)
-    prove (plans.get(name) is some(:append)) == is_appended(schema, plans, set)
-    if plans.get(name) is some(:append) { appended.push(set) }
-    if plans.get(name) is not some(:leave) { added.push(set) }
+    setting = setting_key(schema, set)
+    prove (plans.get(setting) is some(:append)) == is_appended(schema, plans, set)
+    if plans.get(setting) is some(:append) { appended.push(set) }
+    if plans.get(setting) is not some(:leave) { added.push(set) }
   }
 
   proof appending_finishes(self, schema, line.kernel_parameters(), plans, words_in(kept), appended)
@@ -164,21 +165,21 @@ fn plans_for(schema: Schema, sets: [Parameter], original: [Parameter]) -> Map<Te
       last < at and setting_in(schema, original[last].spelling) == key.bytes
     }
 
-    name = name_of(schema, parameter)
-    if asked.has(name) {
-      found.get_or_insert(name, []).push(parameter.spelling)
-      lasts[name] = at
+    setting = setting_key(schema, parameter)
+    if asked.has(setting) {
+      found.get_or_insert(setting, []).push(parameter.spelling)
+      lasts[setting] = at
     }
   }
 
   var plans = Map<Text, Plan>()
-  for name, wanted in asked {
+  for setting, wanted in asked {
     invariant every key: Text { plans.has(key) == (asked.has(key) and not _rest.has(key)) }
     invariant every key, plan in plans { is_plan_for(schema, sets, original, key.bytes, plan) }
 
-    plans[name] = match lasts.get(name) {
+    plans[setting] = match lasts.get(setting) {
       none => :append
-      some(_) if found.get(name) == wanted.map(set => set.spelling) => :leave
+      some(_) if found.get(setting) == wanted.map(set => set.spelling) => :leave
       some(last) => :replace(last, wanted)
     }
   }
@@ -196,29 +197,34 @@ fn grouped_by_name(schema: Schema, sets: [Parameter]) -> Map<Text, List<Paramete
     invariant are_groups_of(schema, sets[..at], groups)
 
     prove words_in(sets[..at + 1]) == words_in(sets[..at]) + [set.spelling]
-    groups.get_or_insert(name_of(schema, set), []).push(set)
+    groups.get_or_insert(setting_key(schema, set), []).push(set)
   }
 
   groups
 }
 
-// Returns what then stands in the place of the kernel's parameters, and what was taken out.
-fn Amendments.apply_in_place(
+data Applied {
+  kept: List<Parameter>,     // what now stands in the place of the kernel's parameters
+  removed: List<Parameter>,  // what was taken out or replaced
+}
+
+// Removes and replaces the parameters that the line has, but doesn't append those that it lacks.
+fn Amendments.apply_to_existing(
   self,
   schema: Schema,
   plans: Map<Text, Plan>,
   original: [Parameter],
-) -> (List<Parameter>, List<Parameter>) {
+) -> Applied {
   proved require are_kernel_parameters(original), are_plans_for(schema, @sets, original, plans)
 
-  claim are_kernel_parameters(result.0) and (original.size > 0 or result.0.is_empty())
-  claim @keeps_others(schema, words_in(original), words_in(result.0))
+  claim are_kernel_parameters(result.kept) and (original.size > 0 or result.kept.is_empty())
+  claim @keeps_others(schema, words_in(original), words_in(result.kept))
   claim every name, plan in plans {
-    named(schema, words_in(result.0), name.bytes)
+    named(schema, words_in(result.kept), name.bytes)
       == if plan is :append { [] } else { named(schema, words_in(@sets), name.bytes) }
   }
 
-  claim if @is_met_by(schema, words_in(original)) { result.0 == original }
+  claim if @is_met_by(schema, words_in(original)) { result.kept == original }
 
   var kept = List<Parameter>(), removed = List<Parameter>()
   for at, parameter in original {
@@ -234,15 +240,15 @@ fn Amendments.apply_in_place(
     invariant if @is_met_by(schema, words_in(original)) { kept == original[..at] }
 
     spec earlier = kept
-    name = name_of(schema, parameter)
-    if plans.get(name) is some(:replace(last, replacements)) {
+    setting = setting_key(schema, parameter)
+    if plans.get(setting) is some(:replace(last, replacements)) {
       removed.push(parameter)
       if at == last {
         placed = with_first_gap(replacements, parameter.gap)
         proof stays_separate(kept, placed)
         kept.append(placed)
       }
-    } else if not plans.has(name) and @removes(name, parameter.value()) {
+    } else if not plans.has(setting) and @removes(setting, parameter.value()) {
       removed.push(parameter)
     } else {
       kept.push(parameter)
@@ -251,7 +257,7 @@ fn Amendments.apply_in_place(
     spec new = words_in(kept[earlier.size..])
     prove words_in(kept) == words_in(earlier) + new
     prove words_in(original[..at + 1]) == words_in(original[..at]) + [parameter.spelling]
-    prove new == match plans.get(name) {
+    prove new == match plans.get(setting) {
       some(:replace(last, replacements)) => if at == last { words_in(replacements) } else { [] }
       some(_) => [parameter.spelling]
       none => if @is_removed(schema, parameter.spelling) { [] } else { [parameter.spelling] }
@@ -267,7 +273,7 @@ fn Amendments.apply_in_place(
     )
   }
 
-  (kept, removed)
+  Applied { kept, removed }
 }
 
 fn with_kernel_parameters(

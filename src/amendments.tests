@@ -176,7 +176,8 @@ table Blanks | text: Str {
 // A word and the blanks after it.
 data Piece { text: Text, blanks: Text }
 
-// Follows the ticket's words, a piece at a time. `tail` is empty, or begins with `--`.
+// Follows what README.md and NOTES.md say of the options, a piece at a time. `tail` is empty, or
+// begins with `--`.
 fn model(words: [(Word, Blanks)], tail: Str, sets: [Word], removals: [Word]) -> (Text, List<Text>) {
   var pieces = words.map(((word, blanks)) => Piece { text: word.text, blanks: blanks.text })
   var notes = List<Text>(), added = List<Text>()
@@ -244,6 +245,6 @@ test "the options do as a plain model does, and a second run changes nothing" (
   outcome = amended(text, set_texts, removed_texts)
   expect (outcome.text, outcome.notes()) == model(words, tail, sets, removals)
 
-  proposed = aliases.rewrite(schema.parse(site), outcome.text).text
+  proposed = aliases.replace_in(schema.parse(site), outcome.text).text
   expect amended(proposed, set_texts, removed_texts) == Amended { text: proposed }
 }

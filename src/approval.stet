@@ -17,7 +17,7 @@ pub type Problem =
 pub type Approved { pub readonly text: Text }
   // It can't end the entry's line early, and so add a line of its own.
   claim every byte in @text.bytes { byte >= ' ' or byte == '\t' }
-  // Nothing in it stands in for bytes that were lost on the way, as in a draft that wasn't UTF-8.
+  // Nothing in it stands in for bytes that were lost on the way, as in an edit that wasn't UTF-8.
   claim not @text.contains("\u{fffd}")
   // Nothing outside its quotes can pass for a blank or a quote without being one, or be invisible.
   claim is_ascii_outside_quotes(@text.bytes)

@@ -9,7 +9,8 @@ pub table Maker | suffix: Str {
 // `next` counts on from any number that fits in a u64.
 const highest_number = i128(u64.max_value()) + 1
 
-// The newest backup has the highest number, even if older ones have been deleted.
+// The newest backup has the highest number, even if older ones have been deleted. Unlike `parse`,
+// this counts a name such as a.07.bak, so that a new backup comes after all that look like one.
 pub fn next(entry_name: Str, maker: Maker, taken: [Text]) -> Text {
   prefix = "{entry_name}."
   suffix = maker.suffix
@@ -19,7 +20,8 @@ pub fn next(entry_name: Str, maker: Maker, taken: [Text]) -> Text {
 
 pub data BackupName { entry_name: Text, number: i128 }
 
-// Returns none unless `next` could have given this name for `maker`.
+// Returns none unless `next` could have given this name for `maker`. So it passes over a.07.bak,
+// which `next` counts on from: no command saved that file, so `undo` mustn't take its line.
 pub fn parse(name: Str, maker: Maker) -> BackupName? {
   claim if result is some(backup) {
     name == backup.entry_name + "." + backup.number.text() + maker.suffix

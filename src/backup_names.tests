@@ -11,6 +11,7 @@ const crowd: List<Text> = [
 expect next("a", :rewrite, crowd) == "a.11.bak"
 expect next("a", :undo, crowd) == "a.31.undo.bak"
 expect next("a.undo", :undo, crowd) == "a.undo.1.undo.bak"
+expect next("a", :rewrite, ["a.07.bak"]) == "a.8.bak"
 
 expect last_rewrites(crowd) == Map.of_pairs([
   ("a", "a.10.bak"),

@@ -8,17 +8,17 @@ pub data NotEdited { message: Text }
 
 // `problems` are shown as comments, since a full-screen editor hides the review.
 pub fn edit_line(line: Str, problems: [Text]) -> Text {
-  claim before user.any_editor(draft, _, _) { draft == draft_of(line, problems) }
+  claim before user.any_editor(contents, _, _) { contents == file_for(line, problems) }
   claim if succeeds {
-    last user.any_editor returned :saved(draft) and result == line_of(draft)
+    last user.any_editor returned :saved(contents) and result == line_in(contents)
   }
 
-  outcome = user.any_editor(draft_of(line, problems), io.temp_folder(), ".txt") catch e {
+  outcome = user.any_editor(file_for(line, problems), io.temp_folder(), ".txt") catch e {
     fail NotEdited { message: e.unquoted() }
   }
 
   message: Text = match outcome {
-    :saved(draft) => return line_of(draft)
+    :saved(contents) => return line_in(contents)
     :no_editor => "set VISUAL or EDITOR to name your editor"
     :failed(status) => "the editor {ending(status)}"
     :draft_left(path, status) => "the editor {ending(status)}, and what you saved is in {path}"
@@ -35,26 +35,28 @@ fn ending(status: exec.ExitStatus) -> Text {
   }
 }
 
-fn draft_of(line: Str, problems: [Text]) -> Text {
+// The contents of the file that the editor is given.
+fn file_for(line: Str, problems: [Text]) -> Text {
   // An indent keeps a line that begins with # from being read back as a comment.
-  var draft = if line.starts_with("#") { " {line}\n\n" } else { "{line}\n\n" }
-  for problem in problems { draft.add("# problem: {problem}\n") }
-  draft + "# Lines that begin with # are ignored, and the others are joined with spaces.\n"
+  var contents = if line.starts_with("#") { " {line}\n\n" } else { "{line}\n\n" }
+  for problem in problems { contents.add("# problem: {problem}\n") }
+  contents + "# Lines that begin with # are ignored, and the others are joined with spaces.\n"
 }
 
-fn line_of(draft: Str) -> Text {
-  lines = draft.lines().filter(line => not line.starts_with("#") and not line.is_blank())
+// The command line in a file that the editor has saved.
+fn line_in(contents: Str) -> Text {
+  lines = contents.lines().filter(line => not line.starts_with("#") and not line.is_blank())
   lines.map(line => line.trim()).join(" ")
 }
 
-test "a draft that isn't changed gives back its line" {
+test "a file that isn't changed gives back its line" {
   line = each("", "ro  a=\"b  c\"\td", "#odd ro", "a=1 #2", "a=".pad_end(5000, 'x'))
-  expect line_of(draft_of(line, ["one", "two"])) == line
+  expect line_in(file_for(line, ["one", "two"])) == line
 }
 
-expect line_of("# note\nro \r\n\n  quiet a=\"b\nc\"\n# old=1") == `ro quiet a="b c"`
+expect line_in("# note\nro \r\n\n  quiet a=\"b\nc\"\n# old=1") == `ro quiet a="b c"`
 
-test "every line of a long draft is read" {
+test "every line of a long file is read" {
   words = List.filled_by(200, i => "a={i}")
-  expect line_of(words.join(each("\n", "\n\n# note\n"))) == words.join(" ")
+  expect line_in(words.join(each("\n", "\n\n# note\n"))) == words.join(" ")
 }

@@ -42,9 +42,9 @@ pub fn decide(schema: Schema, first: Draft, current: Str) -> Decision {
   // After an edit that failed, it's what was shown before.
   claim before present(proposed: proposed) {
     if editor.edit_line never called {
-      proposed == aliases.rewrite(schema, first.text).text
+      proposed == aliases.replace_in(schema, first.text).text
     } else if last editor.edit_line returned _ {
-      last editor.edit_line returned edited and proposed == aliases.rewrite(schema, edited).text
+      last editor.edit_line returned edited and proposed == aliases.replace_in(schema, edited).text
     } else {
       last present(proposed: shown) returned _ and proposed == shown
     }
@@ -57,10 +57,11 @@ pub fn decide(schema: Schema, first: Draft, current: Str) -> Decision {
     } else if last editor.edit_line returned _ {
       last editor.edit_line returned edited and draft.text == edited
     } else {
-      last present(proposed: shown) returned _ and shown == aliases.rewrite(schema, draft.text).text
+      last present(proposed: shown) returned _
+        and shown == aliases.replace_in(schema, draft.text).text
     }
 
-    proposal = aliases.rewrite(schema, draft.text)
+    proposal = aliases.replace_in(schema, draft.text)
     verdict = approval.judge(schema, proposal.text)
     match (present(current, proposal.text, notes_on(draft, proposal), verdict), verdict) {
       (:yes, :approved(line)) => return :confirmed(line)
@@ -80,7 +81,7 @@ pub fn decide(schema: Schema, first: Draft, current: Str) -> Decision {
   }
 }
 
-fn notes_on(draft: Draft, proposal: aliases.Rewrite) -> List<Text> {
+fn notes_on(draft: Draft, proposal: aliases.Proposal) -> List<Text> {
   draft.notes + proposal.changes.map(change => change.message())
 }
 
@@ -106,12 +107,12 @@ fn present(current: Str, proposed: Str, notes: [Text], verdict: Verdict) -> Answ
 pub fn show_entry(schema: Schema, draft: Draft, name: Str, current: Str) -> Verdict {
   // The whole line is printed, and it's the one that comes from the draft.
   claim if succeeds and result is :approved(approved) {
-    approved.text == aliases.rewrite(schema, draft.text).text
+    approved.text == aliases.replace_in(schema, draft.text).text
       and approval.is_allowed(schema, approved.text)
       and any say(line) returned _ { line == "Proposed: {approved.text}" }
   }
 
-  proposal = aliases.rewrite(schema, draft.text)
+  proposal = aliases.replace_in(schema, draft.text)
   verdict = approval.judge(schema, proposal.text)
   say("Entry:    {name}")
   show(current, proposal.text, notes_on(draft, proposal), verdict)

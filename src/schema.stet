@@ -23,7 +23,7 @@ pub type Schema {
   claim every key, _ in @declarations { not key.bytes.has('"') }
 
 // The lines that have been read so far. Here an alias may lead to another alias, or to nothing.
-type Draft {
+type PartialSchema {
   declarations: Map<Text, Declaration> = Map(),
   allows_init_arguments: Bool = false,
   max_bytes: MaxBytes? = none,
@@ -59,50 +59,50 @@ pub fn Schema.current_key(self, name: Str) -> Text {
   if @find(name) is some(:alias(replacement)) { key_of(replacement) } else { key_of(name) }
 }
 
-fn Draft.find(self, name: Str) -> read Declaration? { @declarations.get(key_of(name)) }
+fn PartialSchema.find(self, name: Str) -> read Declaration? { @declarations.get(key_of(name)) }
 
 pub fn parse(text: Str) -> Schema {
-  var draft = Draft {}, aliases = List<(Int, Text)>()
+  var partial = PartialSchema {}, aliases = List<(Int, Text)>()
   for index, line in text.lines() {
-    invariant every alias in aliases { draft.find(alias.1) is some(:alias(_)) }
-    invariant every key, declaration in draft.declarations {
+    invariant every alias in aliases { partial.find(alias.1) is some(:alias(_)) }
+    invariant every key, declaration in partial.declarations {
       if declaration is :alias(_) {
         any alias in aliases { key_of(alias.1) == key }
       }
     }
 
     line_number = index + 1
-    name = draft.add_line(line) catch e { fail SchemaError { line_number, message: e.message } }
-    if name is some(added) and draft.find(added) is some(:alias(_)) {
+    name = partial.add_line(line) catch e { fail SchemaError { line_number, message: e.message } }
+    if name is some(added) and partial.find(added) is some(:alias(_)) {
       aliases.push((line_number, added))
     }
   }
 
   for done, (line_number, name) in aliases {
-    invariant every alias in aliases { draft.find(alias.1) is some(:alias(_)) }
-    invariant every key, declaration in draft.declarations {
+    invariant every alias in aliases { partial.find(alias.1) is some(:alias(_)) }
+    invariant every key, declaration in partial.declarations {
       if declaration is :alias(replacement) {
-        draft.find(replacement) is some(:current(_))
+        partial.find(replacement) is some(:current(_))
           or any i in done..aliases.size { key_of(aliases[i].1) == key }
       }
     }
 
-    newest = draft.newest_name(name) catch e {
+    newest = partial.newest_name(name) catch e {
       fail SchemaError { line_number, message: e.message }
     }
 
-    draft.shorten_chain(name, newest)
+    partial.shorten_chain(name, newest)
   }
 
   Schema {
-    declarations: draft.declarations,
-    allows_init_arguments: draft.allows_init_arguments,
-    max_bytes: draft.max_bytes else default_max_bytes,
+    declarations: partial.declarations,
+    allows_init_arguments: partial.allows_init_arguments,
+    max_bytes: partial.max_bytes else default_max_bytes,
   }
 }
 
 // Returns the name that the line declares, if any.
-fn Draft.add_line(edit self, line: Str) -> Text? {
+fn PartialSchema.add_line(edit self, line: Str) -> Text? {
   claim every key, declaration in old @declarations { @declarations.get(key) == declaration }
   claim if succeeds {
     every key, _ in @declarations {
@@ -192,7 +192,7 @@ fn parse_range(range: Str) -> Kind? {
 
 fn parse_max_bytes(number: Str) -> MaxBytes? { MaxBytes.of(try values.read_number(number)) }
 
-fn Draft.newest_name(self, alias: Str) -> Text {
+fn PartialSchema.newest_name(self, alias: Str) -> Text {
   claim if succeeds { @find(result) is some(:current(_)) }
   claim if succeeds { result == alias or is_name(result.bytes) }
 
@@ -209,7 +209,7 @@ fn Draft.newest_name(self, alias: Str) -> Text {
 }
 
 // Points every alias from this one on straight at `newest`, so that no chain is followed twice.
-fn Draft.shorten_chain(edit self, alias: Str, newest: Str) {
+fn PartialSchema.shorten_chain(edit self, alias: Str, newest: Str) {
   proved require is_name(newest.bytes)
 
   claim if (old self).find(alias) is some(:alias(_)) { @find(alias) == some(:alias(newest)) }

@@ -45,7 +45,7 @@ spec fn comes_from_draft(site_schema: Schema, targets: [Target], replacement: Re
   any source in targets {
     source.location.path == replacement.path
       and source.entry == replacement.entry
-      and replacement.line.text == aliases.rewrite(site_schema, source.draft.text).text
+      and replacement.line.text == aliases.replace_in(site_schema, source.draft.text).text
   }
 }
 

@@ -164,8 +164,8 @@ fn each_way_to_the_entry() -> Path {
 
 test "syncing an entry keeps a rename that was only in memory, even through links" {
   path = each_way_to_the_entry()
-  io.save("boot/draft", new_entry)
-  io.rename("boot/draft", "boot/linux", durable: false)
+  io.save("boot/staged", new_entry)
+  io.rename("boot/staged", "boot/linux", durable: false)
   sync_entry(path)
   Disk.restart(each(0..10))
   expect has("boot/linux", new_entry)

@@ -2,8 +2,8 @@
 # Edits the proposed line with real child processes as the editor.
 set -eu
 unset VISUAL
-mkdir drafts
-export TMPDIR="$PWD/drafts"
+mkdir edits
+export TMPDIR="$PWD/edits"
 printf 'ro flag\nloglevel int 0..7\nverbosity alias loglevel\n' > schema
 
 # review LINE EDITOR ANSWERS CODE [OPTIONS]: reviews a new entry with that line, and checks the exit
@@ -89,21 +89,21 @@ expect_line 'loglevel=5'
 review 'loglevel=3' 'sed -i y/34/43/' 'e\ne\ny\n' 0
 grep -q 'needs no change' out
 expect_line 'loglevel=3'
-test -z "$(ls -A drafts)"
+test -z "$(ls -A edits)"
 
 # What a failing editor saved isn't used, and isn't thrown away.
 review 'verbosity=3' 'sh -c "sed -i s/3/5/ \$0; exit 1"' 'e\ny\n' 0
 expect_line 'loglevel=3'
 grep -q 'the editor exited with 1, and what you saved is in' out
-grep -rqx 'loglevel=5' drafts
+grep -rqx 'loglevel=5' edits
 
 # Nor does it undo an earlier edit.
 review 'verbosity=3' 'sh -c "sed -i y/35/57/ \$0; grep -q =5 \$0"' 'e\ne\ny\n' 0
 expect_line 'loglevel=5'
-grep -rqx 'loglevel=7' drafts
+grep -rqx 'loglevel=7' edits
 
-# The review goes on if the draft can't be written.
-export TMPDIR="$PWD/drafts/missing"
+# The review goes on if the editor's file can't be written.
+export TMPDIR="$PWD/edits/missing"
 review 'verbosity=3' 'sed -i s/3/5/' 'e\ny\n' 0
 grep -q "The line wasn't edited: " out
 expect_line 'loglevel=3'

@@ -1,4 +1,4 @@
-// The steps behind the claims on `rewrite`.
+// The steps behind the claims on `replace_in`.
 part of aliases
 
 spec fn is_mention_of(schema: Schema, parameter: Parameter, mention: Mention) -> Bool {
@@ -70,7 +70,7 @@ pub proof fn means_the_same(
 }
 
 proof fn stays_separate(schema: Schema, before: [Parameter], after: [Parameter], origins: [Size]) {
-  require is_rewrite(schema, before, after, origins), keeps_gaps(before, after, origins)
+  require has_aliases_replaced(schema, before, after, origins), keeps_gaps(before, after, origins)
   require are_separate_words(before),
     every old_one in before { not stops_the_kernel(old_one.spelling.bytes) }
 
@@ -117,7 +117,7 @@ proof fn only_repeats_are_dropped(
   after: [Parameter],
   origins: [Size],
 ) {
-  require is_rewrite(schema, before, after, origins)
+  require has_aliases_replaced(schema, before, after, origins)
   require every parameter in before {
     is_one_word(parameter.spelling.bytes) and not stops_the_kernel(parameter.spelling.bytes)
   }

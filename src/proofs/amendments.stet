@@ -134,7 +134,7 @@ proof fn appending_finishes(
   claim requested.keeps_others(schema, words_in(original), kept + words_in(appended))
   claim if requested.has_sets(schema, words_in(original)) { appended.is_empty() }
 
-  prove every set in sets { plans.has(name_of(schema, set)) }
+  prove every set in sets { plans.has(setting_key(schema, set)) }
   prove every name, _ in plans {
     named(schema, kept + words_in(appended), name.bytes)
       == named(schema, words_in(sets), name.bytes)
@@ -163,7 +163,8 @@ proof fn aliases_keep_it_met(
   after: [Parameter],
   origins: [Size],
 ) {
-  require are_kernel_parameters(before), aliases.is_rewrite(schema, before, after, origins)
+  require are_kernel_parameters(before),
+    aliases.has_aliases_replaced(schema, before, after, origins)
   require every set in requested.sets { not aliases.is_alias(schema, set) }
   require requested.is_met_by(schema, words_in(before))
 
