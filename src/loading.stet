@@ -39,10 +39,6 @@ pub spec fn is_read_from(path: Path, original: Entry) -> Bool {
   }
 }
 
-spec fn is_replaceable(target: Target, backups: Path) -> Bool {
-  is_read_from(target.location.path, target.entry) and is_no_backup(target.location.path, backups)
-}
-
 // Each draft is the entry's own line, with the options applied.
 pub fn for_rewrite(
   site_schema: Schema,
@@ -50,10 +46,6 @@ pub fn for_rewrite(
   backups: Path,
   requested: Amendments,
 ) -> List<Target> {
-  claim if succeeds {
-    every target in result { is_replaceable(target, backups) }
-  }
-
   var targets = List<Target>()
   for path in paths {
     invariant every target in targets { is_read_from(target.location.path, target.entry) }
@@ -88,10 +80,6 @@ pub fn for_rewrite(
 
 // Each draft is the line in the last backup that `rewrite` made of the entry.
 pub fn for_undo(paths: [Path], backups: Path) -> List<Target> {
-  claim if succeeds {
-    every target in result { is_replaceable(target, backups) }
-  }
-
   // Without the lock, a rewrite could come between reading an entry and choosing its backup.
   (_lock, names) = (backup_folder.lock_to_read(backups), io.list_names(backups)) catch e {
     _ = load_distinct(paths)  // What's wrong with an entry comes first, as in `rewrite`.

@@ -19,15 +19,6 @@ pub fn review_and_save(site_schema: Schema, targets: [Target], backups: Path, ma
     any target in targets { draft == target.draft and current == target.entry.line }
   }
 
-  // Only these entries are saved, and only with lines that the schema allows.
-  claim before store.replace_lines(replacements, _) {
-    every replacement in replacements {
-      approval.is_allowed(site_schema, replacement.line.text) and any target in targets {
-        target.location.path == replacement.path and target.entry == replacement.entry
-      }
-    }
-  }
-
   // Among several, each gets the line from its own draft, even if another has the same line today.
   claim before store.replace_lines(replacements, _) {
     targets.size == 1
@@ -92,6 +83,18 @@ data Overview {
 
 // An entry that needs no change is synced as it's shown, whatever becomes of the others.
 fn show_all(site_schema: Schema, targets: [Target]) -> Overview {
+  claim if succeeds {
+    every replacement in result.replacements {
+      is_shown_among_several(replacement)
+        and comes_from_draft(site_schema, targets, replacement)
+        and approval.is_allowed(site_schema, replacement.line.text)
+    }
+  }
+
+  claim if succeeds {
+    result.has_problem or review.show_entry never returned :refused(_)
+  }
+
   var shown = Overview {}
   for at, target in targets {
     invariant shown.has_problem
