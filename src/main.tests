@@ -7,48 +7,56 @@ import server/scenarios {
 }
 
 const site_schema = """
-  ro flag
   root text
+  ro flag
+  rw flag
+  quiet flag
+  console text
+  tag text
   loglevel int 0..7
+  acpi_osi enum Linux "Windows 2020"
+  ramdisk_size int
   verbosity alias loglevel
+  ramdisk alias ramdisk_size
+  read_only alias ro
+  -- unchecked
   """
+
+const entry_paths: List<Text> = ["entries/a", "entries/b", "entries/c"]
 
 fn entry_with(line: Str) -> Text { "title: Linux\ncmdline: {line}\ninitrd: /initrd.img\n" }
 
-// Runs a test's commands on a machine that has the schema, and an entry with this command line.
-fn with_entry(line: Str, scene: fn()) {
-  contents = entry_with(line)
-  scenarios.run(
-    main,
-    autostart: false,
-    files: [("schema", site_schema), ("boot/linux", contents)],
-    scene,
-  )
+// Runs a test's commands on a machine that has the schema s, and an entry for each of these lines.
+fn with_entries(lines: [Text], scene: fn()) {
+  scenarios.run(main, autostart: false, files: [("s", site_schema)], () => {
+    for at, line in lines { write_file(entry_paths[at], entry_with(line)) }
+    scene()
+  })
 }
 
-const check_command = "check boot/linux --schema schema"
+const check_a = "check entries/a --schema s"
 
 test "check is silent about a good line" with scenarios {
-  with_entry("ro loglevel=7", () => { expect run_command(check_command) == CommandResult {} })
+  with_entries(["ro loglevel=7"], () => { expect run_command(check_a) == CommandResult {} })
 }
 
 test "check lists a bad line's problems" with scenarios {
-  with_entry("verbosity=3 r\u{202e}w", () => {
-    expect run_command(check_command) == CommandResult {
+  with_entries(["verbosity=3 r\u{202e}w"], () => {
+    expect run_command(check_a) == CommandResult {
       exit_code: 1,
-      stdout: "boot/linux: verbosity is an old name for loglevel\n"
-        + "boot/linux: \"r\u{fffd}w\" isn't in the schema\n"
-        + "boot/linux: U+202E is outside quotes, where only ASCII is allowed\n",
+      stdout: "entries/a: verbosity is an old name for loglevel\n"
+        + "entries/a: \"r\u{fffd}w\" isn't in the schema\n"
+        + "entries/a: U+202E is outside quotes, where only ASCII is allowed\n",
     }
   })
 }
 
 test "capitals matter, in the schema's file and in the entry" with scenarios {
-  with_entry("osi=Linux osi=linux OSI=Linux", () => {
-    write_file("schema", "osi enum Linux\n")
-    expect run_command(check_command).stdout.lines() == [
-      `boot/linux: osi=linux isn't allowed: osi takes one of "Linux"`,
-      `boot/linux: "OSI" isn't in the schema`,
+  with_entries(["osi=Linux osi=linux OSI=Linux"], () => {
+    write_file("s", "osi enum Linux\n")
+    expect run_command(check_a).stdout.lines() == [
+      `entries/a: osi=linux isn't allowed: osi takes one of "Linux"`,
+      `entries/a: "OSI" isn't in the schema`,
     ]
   })
 }
@@ -58,36 +66,37 @@ fn bad_input(message: Str) -> CommandResult {
 }
 
 test "input that can't be used exits with 2" with scenarios {
-  with_entry("ro", () => {
-    expect run_command("check boot/linux").exit_code == 2
-    expect run_command("check x --schema schema") == bad_input("x: no such file or folder")
-    write_file("boot/linux", "title: Linux\n")
-    expect run_command(check_command) == bad_input("boot/linux: it has no cmdline: line")
-    write_file("schema", "ro flag\nro text\n")
-    expect run_command(check_command) == bad_input("schema:2: ro is declared twice")
-    write_file("schema", "max_bytes=1023\nro flag\nmax_bytes=1023\n")
-    expect run_command(check_command) == bad_input("schema:3: max_bytes is given twice")
+  with_entries(["ro"], () => {
+    expect run_command("check entries/a").exit_code == 2
+    expect run_command("check x --schema s") == bad_input("x: no such file or folder")
+    write_file("entries/a", "title: Linux\n")
+    expect run_command(check_a) == bad_input("entries/a: it has no cmdline: line")
+    write_file("s", "ro flag\nro text\n")
+    expect run_command(check_a) == bad_input("s:2: ro is declared twice")
+    write_file("s", "max_bytes=1023\nro flag\nmax_bytes=1023\n")
+    expect run_command(check_a) == bad_input("s:3: max_bytes is given twice")
   })
 }
 
-const rewrite_command = "rewrite boot/linux --schema schema --backups backups"
+const usual_options = "--schema s --backups b"
+const rewrite_a = "rewrite entries/a {usual_options}"
 
 fn is_untouched(line: Str) -> Bool {
-  read_file("boot/linux") == entry_with(line) and read_file("backups/linux.1.bak") is none
+  read_file("entries/a") == entry_with(line) and read_file("b/a.1.bak") is none
 }
 
 test "a confirmed line replaces the entry" with scenarios {
-  with_entry("ro\t\"verbosity=3\"", () => {
-    expect run_command(rewrite_command, input: each("y\n", " YES")) == CommandResult {
+  with_entries(["ro\t\"verbosity=3\""], () => {
+    expect run_command(rewrite_a, input: each("y\n", " YES")) == CommandResult {
       stdout: "Current:  ro\t\"verbosity=3\"\n"
         + "Proposed: ro\t\"loglevel=3\"\n"
         + "  note: verbosity is renamed to loglevel\n"
         + "Replace the entry? [y]es, [e]dit, [n]o: ",
-      stderr: "bootparams: boot/linux is replaced, and its backup is backups/linux.1.bak\n",
+      stderr: "bootparams: entries/a is replaced, and its backup is b/a.1.bak\n",
     }
 
-    expect read_file("boot/linux") == entry_with("ro\t\"loglevel=3\"")
-    expect read_file("backups/linux.1.bak") == entry_with("ro\t\"verbosity=3\"")
+    expect read_file("entries/a") == entry_with("ro\t\"loglevel=3\"")
+    expect read_file("b/a.1.bak") == entry_with("ro\t\"verbosity=3\"")
   })
 }
 
@@ -96,15 +105,14 @@ const example_entry: [u8] = embed "../example/linux.entry"
 const example_schema: [u8] = embed "../example/site.schema"
 
 test "the example is rewritten as README.md shows" with scenarios {
-  scenarios.run(main, autostart: false, () => {
-    write_file("boot/linux", example_entry)
-    write_file("schema", example_schema)
-    expect run_command(check_command).exit_code == 1
-    expect run_command(rewrite_command, input: "y\n").stdout.lines()[1]
+  with_entries([], () => {
+    write_file("entries/a", example_entry)
+    write_file("s", example_schema)
+    expect run_command(check_a).exit_code == 1
+    expect run_command(rewrite_a, input: "y\n").stdout.lines()[1]
       == `Proposed: root=/dev/sda2 ro ramdisk_size=65536 acpi_osi="Windows 2020" loglevel=4`
-    expect read_file("boot/linux")
-      == example_entry.utf8_lossy().replace("ramdisk=", "ramdisk_size=")
-    expect run_command(check_command) == CommandResult {}
+    expect read_file("entries/a") == example_entry.utf8_lossy().replace("ramdisk=", "ramdisk_size=")
+    expect run_command(check_a) == CommandResult {}
   })
 }
 
@@ -116,9 +124,9 @@ test "the review has every note and problem, and check has every problem" with s
     "shell=maybe isn't allowed: shell takes one of 0, 1, n, y, N, Y, no, yes, off, on",
   ]
 
-  with_entry(line, () => {
-    write_file("schema", "{site_schema}\nread_only alias ro\ndisk alias root\nshell bool")
-    expect run_command(rewrite_command).stdout.lines() == [
+  with_entries([line], () => {
+    write_file("s", "{site_schema}\ndisk alias root\nshell bool")
+    expect run_command(rewrite_a).stdout.lines() == [
       "Current:  {line}",
       "Proposed: ro verbosity=3 loglevel=4 root shell=maybe",
       "  note: read_only is dropped, since ro already says the same",
@@ -130,79 +138,79 @@ test "the review has every note and problem, and check has every problem" with s
       "This line can't be written. [e]dit, [n]o: ",
     ]
 
-    expect run_command(check_command).stdout.lines() == [
-      "boot/linux: read_only is an old name for ro",
-      "boot/linux: {problems[0]}",
-      "boot/linux: disk is an old name for root",
-      "boot/linux: {problems[2]}",
+    expect run_command(check_a).stdout.lines() == [
+      "entries/a: read_only is an old name for ro",
+      "entries/a: {problems[0]}",
+      "entries/a: disk is an old name for root",
+      "entries/a: {problems[2]}",
     ]
   })
 }
 
 test "the review shows all of a line, however long it is" with scenarios {
   padding = "root=".pad_end(each(400, 5000), 'x')
-  with_entry("{padding} verbosity=3", () => {
-    write_file("schema", "{site_schema}\nmax_bytes=8191")
-    shown = run_command(rewrite_command, input: "y\n").stdout.lines()
+  with_entries(["{padding} verbosity=3"], () => {
+    write_file("s", "{site_schema}\nmax_bytes=8191")
+    shown = run_command(rewrite_a, input: "y\n").stdout.lines()
     expect shown[0] == "Current:  {padding} verbosity=3"
     expect shown[1] == "Proposed: {padding} loglevel=3"
-    expect read_file("boot/linux") == entry_with("{padding} loglevel=3")
+    expect read_file("entries/a") == entry_with("{padding} loglevel=3")
   })
 }
 
 test "a character that could disguise the line is shown as a mark" with scenarios {
-  with_entry("root=\"é\u{202e}\u{9b}\"\tverbosity=3", () => {
-    shown = run_command(rewrite_command, input: "y\n").stdout.lines()
+  with_entries(["root=\"é\u{202e}\u{9b}\"\tverbosity=3"], () => {
+    shown = run_command(rewrite_a, input: "y\n").stdout.lines()
     expect shown[1] == "Proposed: root=\"é\u{fffd}\u{fffd}\"\tloglevel=3"
-    expect read_file("boot/linux") == entry_with("root=\"é\u{202e}\u{9b}\"\tloglevel=3")
+    expect read_file("entries/a") == entry_with("root=\"é\u{202e}\u{9b}\"\tloglevel=3")
   })
 }
 
 test "nothing is written without a yes" with scenarios {
-  with_entry("verbosity=3", () => {
-    expect run_command(rewrite_command, input: each("n\ny\n", "", "\nyep\n")).exit_code == 1
+  with_entries(["verbosity=3"], () => {
+    expect run_command(rewrite_a, input: each("n\ny\n", "", "\nyep\n")).exit_code == 1
     expect is_untouched("verbosity=3")
   })
 }
 
 test "a line with a problem can't be confirmed" with scenarios {
-  line = each("verbosity=8", "verbosity=3 loglevel=4", "verbosity=3 rw", "verbosity=\"3")
-  with_entry(line, () => {
-    outcome = run_command(rewrite_command, input: "y\n")
+  line = each("verbosity=8", "verbosity=3 loglevel=4", "verbosity=3 splash", "verbosity=\"3")
+  with_entries([line], () => {
+    outcome = run_command(rewrite_a, input: "y\n")
     expect outcome.exit_code == 1 and outcome.stdout.contains("  problem: ")
     expect is_untouched(line)
   })
 }
 
 test "a line that needs no change isn't written again" with scenarios {
-  with_entry("ro", () => {
-    expect run_command(rewrite_command, input: "y\n").exit_code == 0
+  with_entries(["ro"], () => {
+    expect run_command(rewrite_a, input: "y\n").exit_code == 0
     expect is_untouched("ro")
   })
 }
 
 test "a pipe that keeps saying yes doesn't keep the review going" with scenarios {
   (line, exit_code) = each(("ro", 0), ("loglevel=8", 1))
-  with_entry(line, () => {
-    outcome = run_command(rewrite_command, input: "y\n".repeat(100))
+  with_entries([line], () => {
+    outcome = run_command(rewrite_a, input: "y\n".repeat(100))
     expect outcome.stdout.count("[n]o: ") == 1 and outcome.exit_code == exit_code
     expect is_untouched(line)
   })
 }
 
 test "at a terminal, an answer that wasn't offered is asked again" with scenarios {
-  with_entry("verbosity=3", () => {
-    process = start_command(rewrite_command, has_terminal: true)
+  with_entries(["verbosity=3"], () => {
+    process = start_command(rewrite_a, has_terminal: true)
     process.type_text("\ryep\ry\r")
     expect process.wait_for_exit(1m) == 0
     expect process.stdout().count("Replace the entry?") == 3
-    expect read_file("boot/linux") == entry_with("loglevel=3")
+    expect read_file("entries/a") == entry_with("loglevel=3")
   })
 }
 
 test "a line that couldn't be shown isn't written" with scenarios {
-  with_entry("verbosity=3", () => {
-    process = start_command(rewrite_command, piped_input: "y\n".bytes)
+  with_entries(["verbosity=3"], () => {
+    process = start_command(rewrite_a, piped_input: "y\n".bytes)
     process.close_output()
     expect process.wait_for_exit(1m) == 2
     expect is_untouched("verbosity=3")
@@ -210,16 +218,24 @@ test "a line that couldn't be shown isn't written" with scenarios {
 }
 
 test "the backup folder can be spelled in any way" with scenarios {
-  with_entry("verbosity=3", () => {
-    folder = each("boot", "boot/", "./boot", "boot/.", "boot/./", "boot/./.", "boot/../boot")
-    outcome = run_command("rewrite boot/linux --schema schema --backups {folder}", input: "y\n")
-    expect outcome.exit_code == 0 and read_file("boot/linux.1.bak") == entry_with("verbosity=3")
+  with_entries(["verbosity=3"], () => {
+    folder = each(
+      "entries",
+      "entries/",
+      "./entries",
+      "entries/.",
+      "entries/./",
+      "entries/./.",
+      "entries/../entries",
+    )
+    outcome = run_command("rewrite entries/a --schema s --backups {folder}", input: "y\n")
+    expect outcome.exit_code == 0 and read_file("entries/a.1.bak") == entry_with("verbosity=3")
   })
 }
 
 test "a failed backup exits with 3" with scenarios {
-  with_entry("verbosity=3", () => {
-    outcome = run_command("rewrite boot/linux --schema schema --backups schema/x", input: "y\n")
+  with_entries(["verbosity=3"], () => {
+    outcome = run_command("rewrite entries/a --schema s --backups s/x", input: "y\n")
     expect outcome.exit_code == 3 and outcome.stderr.contains("since its backup failed")
     expect is_untouched("verbosity=3")
   })
@@ -227,24 +243,12 @@ test "a failed backup exits with 3" with scenarios {
 
 test "a line that's too long for common kernels doesn't pass as needing no change" with scenarios {
   (size, exit_code) = each((2047, 0), (2048, 1))
-  with_entry("root=".pad_end(size, 'x'), () => {
-    outcome = run_command(rewrite_command)
+  with_entries(["root=".pad_end(size, 'x')], () => {
+    outcome = run_command(rewrite_a)
     expect outcome.exit_code == exit_code and not outcome.stdout.contains("warning")
     expect outcome.stdout.contains("  problem: the line has 2048 bytes") == (size == 2048)
   })
 }
-
-const disk_schema = """
-  root text
-  ro flag
-  quiet flag
-  tag text
-  loglevel int 0..7
-  ramdisk_size int
-  ramdisk alias ramdisk_size
-  read_only alias ro
-  -- unchecked
-  """
 
 test "a character that only looks like a blank is refused" with scenarios {
   (blank, code) = each(
@@ -256,11 +260,9 @@ test "a character that only looks like a blank is refused" with scenarios {
 
   line = "root=/dev/sda2{blank}ro {each("quiet", "-- single")}"
   problem = "{code} is outside quotes, where only ASCII is allowed"
-  with_entry(line, () => {
-    write_file("schema", disk_schema)
-    expect run_command(check_command)
-      == CommandResult { exit_code: 1, stdout: "boot/linux: {problem}\n" }
-    outcome = run_command(rewrite_command, input: "y\n")
+  with_entries([line], () => {
+    expect run_command(check_a) == CommandResult { exit_code: 1, stdout: "entries/a: {problem}\n" }
+    outcome = run_command(rewrite_a, input: "y\n")
     expect outcome.exit_code == 1 and outcome.stdout.lines()[2] == "  problem: {problem}"
     expect is_untouched(line)
   })
@@ -271,51 +273,50 @@ test "a rename can't take a line past the limit, which the schema can raise" wit
   line = "{padding} ramdisk=1 root=/dev/sda21"
   renamed = "{padding} ramdisk_size=1 root=/dev/sda21"
   review = "Current:  {line}\nProposed: {renamed}\n  note: ramdisk is renamed to ramdisk_size\n"
-  with_entry(line, () => {
-    write_file("schema", disk_schema)
-    expect run_command(rewrite_command, input: "y\n") == CommandResult {
+  with_entries([line], () => {
+    expect run_command(rewrite_a, input: "y\n") == CommandResult {
       exit_code: 1,
       stdout: review
         + "  problem: the line has 2051 bytes, and the limit is 2047\n"
         + "This line can't be written. [e]dit, [n]o: that answer wasn't offered, so it counts as no\n",
-      stderr: "bootparams: boot/linux wasn't replaced\n",
+      stderr: "bootparams: entries/a wasn't replaced\n",
     }
 
     expect is_untouched(line)
 
-    write_file("schema", "{disk_schema}\nmax_bytes=4095  # s390\n")
-    outcome = run_command(rewrite_command, input: "y\n")
+    write_file("s", "{site_schema}\nmax_bytes=4095  # s390\n")
+    outcome = run_command(rewrite_a, input: "y\n")
     expect outcome.exit_code == 0
     expect outcome.stdout == review + "Replace the entry? [y]es, [e]dit, [n]o: "
-    expect read_file("boot/linux") == entry_with(renamed)
+    expect read_file("entries/a") == entry_with(renamed)
   })
 }
 
 test "a line of exactly the limit is good, with its quotes and its last blank" with scenarios {
   start = "root=\"LABEL=café\" site=\"Zürich\" \"tag=a\u{2003}b\" -- \"é\" "
   line = "{start}{"x".repeat(2046 - start.size)} "
-  with_entry("", () => {
-    write_file("schema", "{disk_schema}\nsite enum Zürich Bern\n")
-    write_file("boot/linux", "title: Linux\ncmdline: \t {line}\r\n")
-    expect run_command(check_command) == CommandResult {}
-    write_file("boot/linux", "title: Linux\ncmdline: \t {line} \r\n")
-    expect run_command(check_command).stdout
-      == "boot/linux: the line has 2048 bytes, and the limit is 2047\n"
+  with_entries([], () => {
+    write_file("s", "{site_schema}\nsite enum Zürich Bern\n")
+    write_file("entries/a", "title: Linux\ncmdline: \t {line}\r\n")
+    expect run_command(check_a) == CommandResult {}
+    write_file("entries/a", "title: Linux\ncmdline: \t {line} \r\n")
+    expect run_command(check_a).stdout
+      == "entries/a: the line has 2048 bytes, and the limit is 2047\n"
   })
 }
 
 test "a shorter name can mend an entry that's too long" with scenarios {
-  with_entry("root=/dev/sda2 read_only", () => {
-    write_file("schema", "{disk_schema}\nmax_bytes=0x11\nmax_bytes int\n")
-    expect run_command(rewrite_command, input: "y\n").exit_code == 0
-    expect read_file("boot/linux") == entry_with("root=/dev/sda2 ro")
+  with_entries(["root=/dev/sda2 read_only"], () => {
+    write_file("s", "{site_schema}\nmax_bytes=0x11\nmax_bytes int\n")
+    expect run_command(rewrite_a, input: "y\n").exit_code == 0
+    expect read_file("entries/a") == entry_with("root=/dev/sda2 ro")
   })
 }
 
 test "the review lists both limits after the other problems, and still renames" with scenarios {
-  with_entry("ramdisk=1 loglevel=9 tag=\"é\" -- a\u{3000}b ü", () => {
-    write_file("schema", "max_bytes=45\n{disk_schema}")
-    outcome = run_command(rewrite_command, input: "n\n")
+  with_entries(["ramdisk=1 loglevel=9 tag=\"é\" -- a\u{3000}b ü"], () => {
+    write_file("s", "max_bytes=45\n{site_schema}")
+    outcome = run_command(rewrite_a, input: "n\n")
     expect outcome.exit_code == 1
     expect outcome.stdout.lines()[1..] == [
       "Proposed: ramdisk_size=1 loglevel=9 tag=\"é\" -- a\u{3000}b ü",
@@ -330,16 +331,16 @@ test "the review lists both limits after the other problems, and still renames" 
 
 test "check lists both limits after U+FFFD, and neither after a syntax error" with scenarios {
   line = "tag=\u{fffd} root=LABEL=café "
-  with_entry(line, () => {
-    write_file("schema", "{disk_schema}\nmax_bytes=24\n")
-    expect run_command(check_command).stdout.lines() == [
-      "boot/linux: the line has U+FFFD, which replaces text that wasn't saved as UTF-8",
-      "boot/linux: U+00E9 is outside quotes, where only ASCII is allowed",
-      "boot/linux: the line has 25 bytes, and the limit is 24",
+  with_entries([line], () => {
+    write_file("s", "{site_schema}\nmax_bytes=24\n")
+    expect run_command(check_a).stdout.lines() == [
+      "entries/a: the line has U+FFFD, which replaces text that wasn't saved as UTF-8",
+      "entries/a: U+00E9 is outside quotes, where only ASCII is allowed",
+      "entries/a: the line has 25 bytes, and the limit is 24",
     ]
 
-    write_file("boot/linux", entry_with("{line}\""))
-    expect run_command(check_command).stdout == "boot/linux: a quote is never closed\n"
+    write_file("entries/a", entry_with("{line}\""))
+    expect run_command(check_a).stdout == "entries/a: a quote is never closed\n"
   })
 }
 
@@ -367,76 +368,76 @@ test "just the lines that fit are written or called good" (
   limit = proposed_bytes + spare
   has_alias = words.any(word => word is :grows | :shrinks)
   contents = "cmdline: \t{line}{if has_crlf { "\r\n" } else { "\n" }}"
-  with_entry("", () => {
-    write_file("schema", "{disk_schema}\nmax_bytes={limit}")
-    write_file("boot/linux", contents)
-    checked = run_command(check_command)
+  with_entries([], () => {
+    write_file("s", "{site_schema}\nmax_bytes={limit}")
+    write_file("entries/a", contents)
+    checked = run_command(check_a)
     expect (checked.exit_code == 0) == (line.size <= limit and not has_alias)
     expect checked.stdout.ends_with(": the line has {line.size} bytes, and the limit is {limit}\n")
       == (line.size > limit)
 
-    expect run_command(rewrite_command, input: "y\n").exit_code == if spare >= 0 { 0 } else { 1 }
+    expect run_command(rewrite_a, input: "y\n").exit_code == if spare >= 0 { 0 } else { 1 }
     renamed = contents.replace("ramdisk=", "ramdisk_size=").replace("read_only", "ro")
-    expect read_file("boot/linux") == if spare >= 0 { renamed } else { contents }
+    expect read_file("entries/a") == if spare >= 0 { renamed } else { contents }
   })
 }
 
 test "without an editor the review goes on" with scenarios {
-  with_entry("verbosity=3", () => {
-    outcome = run_command(rewrite_command, input: "e\ny\n")
+  with_entries(["verbosity=3"], () => {
+    outcome = run_command(rewrite_a, input: "e\ny\n")
     expect outcome.stdout.contains("The line wasn't edited: set VISUAL or EDITOR")
-    expect read_file("boot/linux") == entry_with("loglevel=3")
+    expect read_file("entries/a") == entry_with("loglevel=3")
   })
 }
 
 test "whatever fails, the entry is the old one, or the new one with a whole backup" with scenarios {
-  with_entry("verbosity=3", () => {
-    outcome = simulate(() => run_command(rewrite_command, input: "y\n"))
+  with_entries(["verbosity=3"], () => {
+    outcome = simulate(() => run_command(rewrite_a, input: "y\n"))
     if each(false, true) { power_loss() }
 
-    backup = read_file("backups/linux.1.bak")
-    is_replaced = read_file("boot/linux") != entry_with("verbosity=3")
-    if is_replaced { expect read_file("boot/linux") == entry_with("loglevel=3") }
+    backup = read_file("b/a.1.bak")
+    is_replaced = read_file("entries/a") != entry_with("verbosity=3")
+    if is_replaced { expect read_file("entries/a") == entry_with("loglevel=3") }
     if is_replaced or backup is not none { expect backup == entry_with("verbosity=3") }
     if outcome.exit_code == 0 { expect is_replaced }
     if outcome.exit_code is 1..=3 { expect not is_replaced }
 
     // Nothing that was left behind stops the next run, whose entry and backup both last.
-    expect run_command(rewrite_command, input: "y\n").exit_code == 0
-    expect read_file("boot/linux") == entry_with("loglevel=3")
+    expect run_command(rewrite_a, input: "y\n").exit_code == 0
+    expect read_file("entries/a") == entry_with("loglevel=3")
     power_loss()
-    expect read_file("boot/linux") == entry_with("loglevel=3")
-    newest = read_file("backups/linux.2.bak") else read_file("backups/linux.1.bak")
+    expect read_file("entries/a") == entry_with("loglevel=3")
+    newest = read_file("b/a.2.bak") else read_file("b/a.1.bak")
     expect newest == entry_with("verbosity=3")
   })
 }
 
 test "a run that finds nothing to change makes an earlier run's change last" with scenarios {
-  with_entry("verbosity=3", () => {
+  with_entries(["verbosity=3"], () => {
     faults = "error(Disk.sync_yielding, 10, failed(other)), late_power_loss(after_failed_sync, 1)"
-    expect simulate(replay: faults, () => run_command(rewrite_command, input: "y\n")).exit_code == 4
-    expect run_command(rewrite_command).exit_code == 0
+    expect simulate(replay: faults, () => run_command(rewrite_a, input: "y\n")).exit_code == 4
+    expect run_command(rewrite_a).exit_code == 0
     power_loss()
-    expect read_file("boot/linux") == entry_with("loglevel=3")
+    expect read_file("entries/a") == entry_with("loglevel=3")
   })
 }
 
 test "an entry that needs no change, but can't be synced, exits with 4" with scenarios {
-  with_entry("ro", () => {
+  with_entries(["ro"], () => {
     syncs = each(0..4)
     scenarios.main_host().edit_disk(disk => { disk.syncs_before_failure = syncs })
-    outcome = run_command(rewrite_command)
+    outcome = run_command(rewrite_a)
     expect outcome.exit_code == 4 and outcome.stderr.contains("may not be safely on the disk")
   })
 }
 
 test "two commands at once act as if one ran after the other" with scenarios {
-  same_name = "rewrite other/linux --schema schema --backups backups"
-  second = each(rewrite_command, same_name, check_command)
-  with_entry("verbosity=3", () => {
-    write_file("other/linux", entry_with("verbosity=4"))
+  same_name = "rewrite other/a {usual_options}"
+  second = each(rewrite_a, same_name, check_a)
+  with_entries(["verbosity=3"], () => {
+    write_file("other/a", entry_with("verbosity=4"))
     check_concurrent(
-      rewrite_command,
+      rewrite_a,
       second,
       busy: ["changed during the review"],
       first_input: "y\n",
@@ -446,10 +447,10 @@ test "two commands at once act as if one ran after the other" with scenarios {
 }
 
 test "a change that's made during the review isn't overwritten" with scenarios {
-  with_entry("verbosity=3", () => {
-    process = start_command(rewrite_command)
+  with_entries(["verbosity=3"], () => {
+    process = start_command(rewrite_a)
     scenarios.wait_for(1m, () => process.stdout().contains("Replace the entry?"))
-    write_file("boot/linux", entry_with("ro"))
+    write_file("entries/a", entry_with("ro"))
     process.type_text("y\n")
     expect process.wait_for_exit(1m) == 3
     expect is_untouched("ro")
@@ -457,48 +458,24 @@ test "a change that's made during the review isn't overwritten" with scenarios {
 }
 
 test "a change that's made during the backup isn't overwritten" with scenarios {
-  with_entry("verbosity=3", () => {
+  with_entries(["verbosity=3"], () => {
     operation = each(1..=90)
     (outcome, is_changed) = sim.pause_at_file_operation(
       operation,
       1m,
-      () => run_command(rewrite_command, input: "y\n"),
+      () => run_command(rewrite_a, input: "y\n"),
       _ => {
-        is_backing_up = read_file("backups/linux.1.bak") is none
-        if is_backing_up { write_file("boot/linux", entry_with("ro")) }
+        is_backing_up = read_file("b/a.1.bak") is none
+        if is_backing_up { write_file("entries/a", entry_with("ro")) }
         is_backing_up
       },
     )
 
     if operation == 90 { expect is_changed is none }  // So no operation was left out.
     if is_changed == true {
-      expect read_file("boot/linux") == entry_with("ro")
+      expect read_file("entries/a") == entry_with("ro")
       expect outcome.exit_code == if outcome.stdout.contains("needs no change") { 0 } else { 3 }
     }
-  })
-}
-
-const kernel_schema = """
-  root text
-  ro flag
-  rw flag
-  quiet flag
-  console text
-  loglevel int 0..7
-  acpi_osi enum Linux "Windows 2020"
-  ramdisk_size int
-  ramdisk alias ramdisk_size
-  read_only alias ro
-  -- unchecked
-  """
-
-const entry_paths: List<Text> = ["entries/a", "entries/b", "entries/c"]
-
-// Runs a test's commands on a machine that has the schema s, and an entry for each of these lines.
-fn with_entries(lines: [Text], scene: fn()) {
-  scenarios.run(main, autostart: false, files: [("s", kernel_schema)], () => {
-    for at, line in lines { write_file(entry_paths[at], entry_with(line)) }
-    scene()
   })
 }
 
@@ -529,8 +506,6 @@ test "a command needs an entry" with scenarios {
     expect run_command("{command} --schema s").exit_code == 2
   })
 }
-
-const rewrite_a = "rewrite entries/a --schema s --backups b"
 
 test "what's removed is noted before the aliases, which are replaced afterward" with scenarios {
   with_entries(["ro quiet read_only -- quiet"], () => {
@@ -619,8 +594,8 @@ test "a value without its quotes can't be set" with scenarios {
   })
 }
 
-const rewrite_three = "rewrite entries/a entries/b entries/c --schema s --backups b "
-  + "--remove quiet --set loglevel=7"
+const rewrite_three =
+  "rewrite entries/a entries/b entries/c {usual_options} " + "--remove quiet --set loglevel=7"
 
 // Only the second needs no change.
 const old_lines: List<Text> = [
@@ -689,8 +664,8 @@ test "several entries are replaced after one question, and a second run changes 
 test "no entry is replaced while any has a problem" with scenarios {
   lines: List<Text> = ["ramdisk=1", "", "root=/dev/sda2 read_only rw"]
   with_entries(lines, () => {
-    write_file("s", "{kernel_schema}\nmax_bytes=30\n")
-    command = "rewrite entries/a entries/c --schema s --backups b --set loglevel=7"
+    write_file("s", "{site_schema}\nmax_bytes=30\n")
+    command = "rewrite entries/a entries/c {usual_options} --set loglevel=7"
     expect run_command(command, input: "y\n") == CommandResult {
       exit_code: 1,
       stdout: """
@@ -730,7 +705,7 @@ test "several entries aren't replaced without a yes, and can't be edited" with s
 test "a line that can't be parsed is a problem, but with an option it can't be used"
     with scenarios {
   with_entries(["read_only", `root="a`], () => {
-    command = "rewrite entries/a entries/b --schema s --backups b"
+    command = "rewrite entries/a entries/b {usual_options}"
     outcome = run_command(command, input: "y\n")
     expect outcome.exit_code == 1 and outcome.stdout.contains("problem: a quote is never closed\n")
     expect run_command("{command} {each("--set ro", "--remove ro")}", input: "y\n")
@@ -753,10 +728,7 @@ test "two entries can't have the same file name" with scenarios {
     write_file("one/linux", entry_with("ro"))
     write_file("two/linux", entry_with("rw"))
     second = each("two/linux", "one/linux")
-    expect run_command(
-      "rewrite one/linux {second} --schema s --backups b --set quiet",
-      input: "y\n",
-    )
+    expect run_command("rewrite one/linux {second} {usual_options} --set quiet", input: "y\n")
       == bad_input(
         "one/linux and {second} have the same file name, so their backups couldn't be told apart"
       )
@@ -883,7 +855,7 @@ test "two commands on several entries act as if one ran after the other" with sc
   with_entries(old_lines, () => {
     check_concurrent(
       rewrite_three,
-      "rewrite entries/c entries/a --schema s --backups b --set rw",
+      "rewrite entries/c entries/a {usual_options} --set rw",
       busy: ["changed during the review"],
       first_input: "y\n",
       second_input: "y\n",
@@ -891,8 +863,8 @@ test "two commands on several entries act as if one ran after the other" with sc
   })
 }
 
-const undo_a = "undo entries/a --schema s --backups b"
-const undo_two = "undo entries/a entries/b --schema s --backups b"
+const undo_a = "undo entries/a {usual_options}"
+const undo_two = "undo entries/a entries/b {usual_options}"
 
 test "undo brings back just the line, from the entry's highest-numbered backup" with scenarios {
   line = `root=/dev/sda2  ro quiet acpi_osi="Windows 2020" -- single`
@@ -926,7 +898,7 @@ test "undo brings back just the line, from the entry's highest-numbered backup" 
 
 test "a rewrite of several entries is undone after one question" with scenarios {
   with_entries(["root=/dev/sda2 ro quiet loglevel=4", "root=/dev/sda3 ramdisk=1 quiet"], () => {
-    command = "rewrite entries/a entries/b --schema s --backups b --remove quiet --set loglevel=7"
+    command = "rewrite entries/a entries/b {usual_options} --remove quiet --set loglevel=7"
     rewritten = run_command(command, input: "y\n")
     expect rewritten.exit_code == 0 and rewritten.stderr.contains("b/b.1.bak")
     expect rewritten.stdout
@@ -1073,7 +1045,7 @@ test "undo has no --set or --remove" with scenarios {
   })
 }
 
-const undo_three = "undo entries/a entries/b entries/c --schema s --backups b"
+const undo_three = "undo entries/a entries/b entries/c {usual_options}"
 
 // The second entry's backup has the line that it has today.
 const undone_lines: List<Text> = [
@@ -1113,7 +1085,7 @@ test "a second undo changes nothing, and a later rewrite can be undone in turn" 
 test "nothing is undone without a yes, or while any line has a problem" with scenarios {
   (limit, input) = each((2047, "n\n"), (2047, ""), (35, "y\n"))
   with_rewritten_entries(() => {
-    write_file("s", "{kernel_schema}\nmax_bytes={limit}")
+    write_file("s", "{site_schema}\nmax_bytes={limit}")
     outcome = run_command(undo_three, input: input)
     expect outcome.exit_code == 1
       and outcome.stderr
@@ -1176,9 +1148,9 @@ test "undo doesn't take a backup for an entry, though an entry elsewhere may hav
   with_entries([], () => {
     for folder in ["b", "entries"] { write_file("{folder}/{name}", entry_with("ro")) }
     write_file("b/{name}.1.bak", entry_with("rw"))
-    expect run_command("undo b/{name} --schema s --backups b", input: "y\n")
+    expect run_command("undo b/{name} {usual_options}", input: "y\n")
       == bad_input("b/{name} is one of the backups in b, which undo never changes")
-    expect run_command("undo entries/{name} --schema s --backups b", input: "y\n").exit_code == 0
+    expect run_command("undo entries/{name} {usual_options}", input: "y\n").exit_code == 0
     expect read_file("entries/{name}") == entry_with("rw")
     expect read_file("b/{name}") == entry_with("ro")
   })
@@ -1190,21 +1162,19 @@ fn point(link: Path, target: Path) {
   file_details.make_symlink(target, link)
 }
 
-const folders = "--schema s --backups b"
-
 test "undo doesn't give one entry another's line when a link has moved" with scenarios {
   with_entries([], () => {
     write_file("old", entry_with("root=/dev/sda1 quiet"))
     write_file("new", entry_with("root=/dev/sdb1"))
     point("default", "old")
-    expect run_command("rewrite default {folders} --remove quiet", input: "y\n").stderr
+    expect run_command("rewrite default {usual_options} --remove quiet", input: "y\n").stderr
       == "bootparams: default is replaced, and its backup is b/old.1.bak\n"
 
     point("default", "new")
     write_file("b/default.1.bak", entry_with("rw"))  // Earlier versions went by the link's name.
-    expect run_command("undo default {folders}", input: "y\n")
+    expect run_command("undo default {usual_options}", input: "y\n")
       == bad_input("default has no backup that rewrite made in b")
-    expect run_command("undo old {folders}", input: "y\n").exit_code == 0
+    expect run_command("undo old {usual_options}", input: "y\n").exit_code == 0
     expect read_file("old") == entry_with("root=/dev/sda1 quiet")
     expect read_file("new") == entry_with("root=/dev/sdb1")
   })
@@ -1216,14 +1186,14 @@ test "it's the files that links lead to whose names have to differ" with scenari
     write_file("other/a", entry_with("ro"))
     for name in ["a", "b"] { write_file("b/{name}.1.bak", entry_with("quiet")) }
     point("link", "other/a")
-    expect run_command("{command} entries/a link {folders}", input: "y\n") == bad_input(
+    expect run_command("{command} entries/a link {usual_options}", input: "y\n") == bad_input(
       "entries/a and link have the same file name, so their backups couldn't be told apart"
     )
 
     point("other/a", "../entries/b")
-    expect run_command("{command} entries/b other/a {folders}", input: "y\n")
+    expect run_command("{command} entries/b other/a {usual_options}", input: "y\n")
       == bad_input("entries/b and other/a are one file")
-    expect run_command("{command} entries/a other/a {folders}", input: "y\n").exit_code == 0
+    expect run_command("{command} entries/a other/a {usual_options}", input: "y\n").exit_code == 0
   })
 }
 
@@ -1253,14 +1223,14 @@ test "an entry has the same backups, whichever link it's reached by" (steps: Lin
       match step {
         :rewrite(way) => {
           at = way.entry_at(default_at)
-          command = "rewrite {way.path} {folders} --set root=/{number}"
+          command = "rewrite {way.path} {usual_options} --set root=/{number}"
           expect run_command(command, input: "y\n").exit_code == 0
           before_rewrite[at] = lines[at]
           lines[at] = "root=/{number}"
         }
         :undo(way) => {
           at = way.entry_at(default_at)
-          expect run_command("undo {way.path} {folders}", input: "y\n").exit_code
+          expect run_command("undo {way.path} {usual_options}", input: "y\n").exit_code
             == if before_rewrite[at] is none { 2 } else { 0 }
           if before_rewrite[at] is some(line) { lines[at] = line }
         }
@@ -1289,7 +1259,7 @@ test "a link that moves before the backup is finished stops the run" with scenar
   with_entries(["ro", "ro"], () => {
     write_file("b/a.1.bak", entry_with("ro rw"))
     point("default", "entries/a")
-    process = start_command("{command} default {folders}")
+    process = start_command("{command} default {usual_options}")
     scenarios.wait_for(1m, () => process.stdout().contains("Replace the entry?"))
 
     // It moves during the review, or at some time before the backup is finished.
@@ -1323,10 +1293,10 @@ test "rewrite doesn't change a backup, so undo still has the line that the entry
   with_entries(["ro quiet loglevel=2", "rw quiet"], () => {
     write_file("b/a.1.bak", entry_with("ro quiet loglevel=1"))
     write_file("old/a.1.bak", entry_with("rw quiet loglevel=3"))
-    expect run_command("rewrite entries/b b/a.1.bak {folders} --remove quiet", input: "y\n")
+    expect run_command("rewrite entries/b b/a.1.bak {usual_options} --remove quiet", input: "y\n")
       == bad_input("b/a.1.bak is one of the backups in b, which rewrite never changes")
     expect run_command("check b/a.1.bak --schema s") == CommandResult {}
-    expect run_command("rewrite old/a.1.bak {folders} --remove quiet", input: "y\n").stderr
+    expect run_command("rewrite old/a.1.bak {usual_options} --remove quiet", input: "y\n").stderr
       == "bootparams: old/a.1.bak is replaced, and its backup is b/a.1.bak.1.bak\n"
     expect run_command(undo_a, input: "y\n").exit_code == 0
     expect has_lines(["ro quiet loglevel=1", "rw quiet"])
@@ -1442,7 +1412,7 @@ test "undo finds the folder however it's spelled, and never makes it" (detours: 
 
 test "names that differ in capitals have their own backups, and a.07.bak is counted on from"
     with scenarios {
-  arguments = "Linux linux --schema s --backups b"
+  arguments = "Linux linux {usual_options}"
   question = "Replace 2 of 2 entries? [y]es, [n]o: "
   with_entries([], () => {
     write_file("Linux", entry_with("root=/dev/sda1 quiet"))
@@ -1478,7 +1448,7 @@ test "names that differ in capitals have their own backups, and a.07.bak is coun
 
 test "of a backup and two entries with one name, rewrite names the first and undo the second"
     with scenarios {
-  arguments = "old/a.1.bak b/a.1.bak --schema s --backups b"
+  arguments = "old/a.1.bak b/a.1.bak {usual_options}"
   with_entries([], () => {
     write_file("old/a.1.bak", entry_with("ro"))
     write_file("b/a.1.bak", entry_with("rw"))
@@ -1498,14 +1468,14 @@ test "an entry that can't be read is named before a missing folder, a backup or 
     write_file("other/a", entry_with("ro"))
     earlier = each("entries/a", "entries/a other/a", "b/a.1.bak")
     if earlier == "b/a.1.bak" { write_file("b/a.1.bak", entry_with("rw")) }
-    expect run_command("{command} {earlier} entries/c --schema s --backups b", input: "y\n")
+    expect run_command("{command} {earlier} entries/c {usual_options}", input: "y\n")
       == bad_input("entries/c: it has no cmdline: line")
   })
 }
 
 test "a line that an option can't be applied to is named before a later entry" with scenarios {
   with_entries([`root="a`], () => {
-    expect run_command("rewrite entries/a missing --schema s --backups b --set ro", input: "y\n")
+    expect run_command("rewrite entries/a missing {usual_options} --set ro", input: "y\n")
       == bad_input("entries/a: a quote is never closed")
   })
 }
@@ -1513,9 +1483,9 @@ test "a line that an option can't be applied to is named before a later entry" w
 test "undo names the first entry that is a backup or has none" with scenarios {
   with_entries(["ro"], () => {
     write_file("b/c.1.bak", entry_with("rw"))
-    expect run_command("undo entries/a b/c.1.bak --schema s --backups b", input: "y\n")
+    expect run_command("undo entries/a b/c.1.bak {usual_options}", input: "y\n")
       == bad_input("entries/a has no backup that rewrite made in b")
-    expect run_command("undo b/c.1.bak entries/a --schema s --backups b", input: "y\n")
+    expect run_command("undo b/c.1.bak entries/a {usual_options}", input: "y\n")
       == bad_input("b/c.1.bak is one of the backups in b, which undo never changes")
   })
 }
@@ -1525,7 +1495,7 @@ test "a backup folder that's a file counts against the first entry, after the re
   lines: List<Text> = ["ro rw read_only", "read_only ro quiet"]
   with_entries(lines, () => {
     write_file("b", "not a folder\n")
-    outcome = run_command("rewrite entries/a entries/b --schema s --backups b", input: "y\n")
+    outcome = run_command("rewrite entries/a entries/b {usual_options}", input: "y\n")
     expect outcome.exit_code == 3 and has_lines(lines)
     expect outcome.stdout
       == """
