@@ -457,22 +457,36 @@ test "a change that's made during the review isn't overwritten" with scenarios {
   })
 }
 
+// Tries `command` once for each of its file operations, of which it has to have fewer than `limit`.
+// It's paused just before that one, and if `is_due` then, `interfere` is called. Returns what
+// `command` did, and whether it was interfered with.
+fn each_interference<Outcome>(
+  limit: Int,
+  command: concurrent fn() -> Outcome,
+  is_due: concurrent fn() -> Bool,
+  interfere: concurrent fn(),
+) -> (Outcome, Bool) {
+  operation = each(1..=limit)
+  (outcome, was_due) = sim.pause_at_file_operation(operation, 1m, command, _ => {
+    is_due_now = is_due()
+    if is_due_now { interfere() }
+    is_due_now
+  })
+
+  if operation == limit { expect was_due is none }  // So no operation was left out.
+  (outcome, was_due == true)
+}
+
 test "a change that's made during the backup isn't overwritten" with scenarios {
   with_entries(["verbosity=3"], () => {
-    operation = each(1..=90)
-    (outcome, is_changed) = sim.pause_at_file_operation(
-      operation,
-      1m,
-      () => run_command(rewrite_a, input: "y\n"),
-      _ => {
-        is_backing_up = read_file("b/a.1.bak") is none
-        if is_backing_up { write_file("entries/a", entry_with("ro")) }
-        is_backing_up
-      },
+    (outcome, is_changed) = each_interference(
+      limit: 90,
+      command: () => run_command(rewrite_a, input: "y\n"),
+      is_due: () => read_file("b/a.1.bak") is none,
+      interfere: () => write_file("entries/a", entry_with("ro")),
     )
 
-    if operation == 90 { expect is_changed is none }  // So no operation was left out.
-    if is_changed == true {
+    if is_changed {
       expect read_file("entries/a") == entry_with("ro")
       expect outcome.exit_code == if outcome.stdout.contains("needs no change") { 0 } else { 3 }
     }
@@ -832,20 +846,14 @@ test "a change during the review stops them all, if it's to an entry that would 
 
 test "a change to the last entry during the backups stops them all" with scenarios {
   with_entries(old_lines, () => {
-    operation = each(1..=160)
-    (outcome, is_changed) = sim.pause_at_file_operation(
-      operation,
-      1m,
-      () => run_command(rewrite_three, input: "y\n"),
-      _ => {
-        is_backing_up = read_file("b/a.1.bak") is not none and read_file("b/c.1.bak") is none
-        if is_backing_up { write_file("entries/c", entry_with("rw")) }
-        is_backing_up
-      },
+    (outcome, is_changed) = each_interference(
+      limit: 160,
+      command: () => run_command(rewrite_three, input: "y\n"),
+      is_due: () => read_file("b/a.1.bak") is not none and read_file("b/c.1.bak") is none,
+      interfere: () => write_file("entries/c", entry_with("rw")),
     )
 
-    if operation == 160 { expect is_changed is none }  // So no operation was left out.
-    if is_changed == true {
+    if is_changed {
       expect outcome.exit_code == 3 and has_lines([old_lines[0], old_lines[1], "rw"])
     }
   })
@@ -1142,20 +1150,6 @@ test "an undo and another command at once act as if one ran after the other" wit
   })
 }
 
-test "undo doesn't take a backup for an entry, though an entry elsewhere may have its name"
-    with scenarios {
-  name = each("a.1.bak", "a.1.undo.bak")
-  with_entries([], () => {
-    for folder in ["b", "entries"] { write_file("{folder}/{name}", entry_with("ro")) }
-    write_file("b/{name}.1.bak", entry_with("rw"))
-    expect run_command("undo b/{name} {usual_options}", input: "y\n")
-      == bad_input("b/{name} is one of the backups in b, which undo never changes")
-    expect run_command("undo entries/{name} {usual_options}", input: "y\n").exit_code == 0
-    expect read_file("entries/{name}") == entry_with("rw")
-    expect read_file("b/{name}") == entry_with("ro")
-  })
-}
-
 // Makes a symbolic link, in place of any that's there.
 fn point(link: Path, target: Path) {
   io.remove(link)
@@ -1264,23 +1258,17 @@ test "a link that moves before the backup is finished stops the run" with scenar
 
     // It moves during the review, or at some time before the backup is finished.
     backup = if command == "undo" { "b/a.1.undo.bak" } else { "b/a.2.bak" }
-    operation = each(1..=90)
-    (exit_code, has_moved) = sim.pause_at_file_operation(
-      operation,
-      1m,
-      () => {
+    (exit_code, has_moved) = each_interference(
+      limit: 90,
+      command: () => {
         process.type_text("y\n")
         process.wait_for_exit(1m)
       },
-      _ => {
-        is_backing_up = read_file(backup) is none
-        if is_backing_up { point("default", "entries/b") }
-        is_backing_up
-      },
+      is_due: () => read_file(backup) is none,
+      interfere: () => point("default", "entries/b"),
     )
 
-    if operation == 90 { expect has_moved is none }  // So no operation was left out.
-    if has_moved == true {
+    if has_moved {
       expect exit_code == 3 and has_lines(["ro", "ro"])
     } else {
       expect exit_code == 0 and has_lines(["ro rw", "ro"])
@@ -1304,19 +1292,20 @@ test "rewrite doesn't change a backup, so undo still has the line that the entry
 }
 
 // Each of these is b/a.1.bak or has its bytes, but only some of them are backups in b.
-table Relative | path: Str          | is_backup: Bool {
-  itself       | "b/a.1.bak"        | true
-  respelled    | "b/../b/a.1.bak"   | true
-  undos        | "b/a.1.undo.bak"   | true
-  link         | "link"             | true
-  chain        | "chain"            | true
-  folder_link  | "folder/a.1.bak"   | true
-  linked       | "b/a.2.bak"        | true
-  link_target  | "b/kept"           | true
-  neighbor     | "b/a.01.bak"       | false
-  below        | "b/old/a.1.bak"    | false
-  copied       | "copies/a.1.bak"   | false
-  hard_link    | "snapshot/a.1.bak" | false
+table Relative | path: Str             | is_backup: Bool {
+  itself       | "b/a.1.bak"           | true
+  respelled    | "b/../b/a.1.bak"      | true
+  undos        | "b/a.1.undo.bak"      | true
+  link         | "link"                | true
+  chain        | "chain"               | true
+  folder_link  | "folder/a.1.bak"      | true
+  linked       | "b/a.2.bak"           | true
+  link_target  | "b/kept"              | true
+  neighbor     | "b/a.01.bak"          | false
+  below        | "b/old/a.1.bak"       | false
+  copied       | "copies/a.1.bak"      | false
+  copied_undos | "copies/a.1.undo.bak" | false
+  hard_link    | "snapshot/a.1.bak"    | false
 }
 
 test "no command changes a backup, however it's reached, and no other file is taken for one"
@@ -1330,7 +1319,7 @@ test "no command changes a backup, however it's reached, and no other file is ta
       write_file(path, entry_with("ro"))
     }
 
-    write_file("copies/a.1.bak", entry_with("ro"))
+    for name in ["a.1.bak", "a.1.undo.bak"] { write_file("copies/{name}", entry_with("ro")) }
     io.make_folders("snapshot")
     file_details.make_hard_link("b/a.1.bak", "snapshot/a.1.bak")
     point("link", "b/a.1.bak")
