@@ -1,12 +1,14 @@
-// These tests run the real main on a simulated machine.
+// Runs the real main on a simulated machine, for the tests in end_to_end/, which has a file for
+// each subject.
 import file_details
+import io
 import sim
 import system
 import server/scenarios {
   CommandResult, check_concurrent, power_loss, read_file, run_command, start_command, write_file,
 }
 
-const site_schema = """
+pub const site_schema = """
   root text
   ro flag
   rw flag
@@ -22,67 +24,99 @@ const site_schema = """
   -- unchecked
   """
 
-const entry_paths: List<Text> = ["entries/a", "entries/b", "entries/c"]
+pub const entry_paths: List<Text> = ["entries/a", "entries/b", "entries/c"]
 
-fn entry_with(line: Str) -> Text { "title: Linux\ncmdline: {line}\ninitrd: /initrd.img\n" }
+pub fn entry_with(line: Str) -> Text { "title: Linux\ncmdline: {line}\ninitrd: /initrd.img\n" }
 
 // Runs a test's commands on a machine that has the schema s, and an entry for each of these lines.
-fn with_entries(lines: [Text], scene: fn()) {
+pub fn with_entries(lines: [Text], scene: fn()) {
   scenarios.run(main, autostart: false, files: [("s", site_schema)], () => {
     for at, line in lines { write_file(entry_paths[at], entry_with(line)) }
     scene()
   })
 }
 
-const check_a = "check entries/a --schema s"
+pub const usual_options = "--schema s --backups b"
+pub const check_a = "check entries/a --schema s"
+pub const rewrite_a = "rewrite entries/a {usual_options}"
 
-test "check is silent about a good line" with scenarios {
-  with_entries(["ro loglevel=7"], () => { expect run_command(check_a) == CommandResult {} })
-}
+pub const rewrite_three =
+  "rewrite entries/a entries/b entries/c {usual_options} --remove quiet --set loglevel=7"
 
-test "check lists a bad line's problems" with scenarios {
-  with_entries(["verbosity=3 r\u{202e}w"], () => {
-    expect run_command(check_a) == CommandResult {
-      exit_code: 1,
-      stdout: "entries/a: verbosity is an old name for loglevel\n"
-        + "entries/a: \"r\u{fffd}w\" isn't in the schema\n"
-        + "entries/a: U+202E is outside quotes, where only ASCII is allowed\n",
-    }
+pub const undo_a = "undo entries/a {usual_options}"
+pub const undo_two = "undo entries/a entries/b {usual_options}"
+pub const undo_three = "undo entries/a entries/b entries/c {usual_options}"
+
+// Only the second needs no change.
+pub const old_lines: List<Text> = [
+  "root=/dev/sda2 ro quiet loglevel=4",
+  "loglevel=7 root=/dev/sda2 ro",
+  "root=/dev/sda3 ramdisk=1 -- single",
+]
+
+pub const new_lines: List<Text> = [
+  "root=/dev/sda2 ro loglevel=7",
+  "loglevel=7 root=/dev/sda2 ro",
+  "root=/dev/sda3 ramdisk_size=1 loglevel=7 -- single",
+]
+
+// The second entry's backup has the line that it has today.
+pub const undone_lines: List<Text> = [
+  "root=/dev/sda2 ro quiet loglevel=4",
+  "loglevel=7 root=/dev/sda2 ro",
+  "root=/dev/sda3 ramdisk_size=1 -- single",
+]
+
+const rewrite_backups: List<Text> = ["b/a.1.bak", "b/b.1.bak", "b/c.1.bak"]
+
+fn old_backup(at: Size) -> Text { "title: Older\ncmdline: {old_lines[at]}\n" }
+
+// Runs a test's commands on a machine whose three entries have been rewritten.
+pub fn with_rewritten_entries(scene: fn()) {
+  with_entries(new_lines, () => {
+    for at, path in rewrite_backups { write_file(path, old_backup(at)) }
+    scene()
+    for at, path in rewrite_backups { expect read_file(path) == old_backup(at) }
   })
 }
 
-test "capitals matter, in the schema's file and in the entry" with scenarios {
-  with_entries(["osi=Linux osi=linux OSI=Linux"], () => {
-    write_file("s", "osi enum Linux\n")
-    expect run_command(check_a).stdout.lines() == [
-      `entries/a: osi=linux isn't allowed: osi takes one of "Linux"`,
-      `entries/a: "OSI" isn't in the schema`,
-    ]
-  })
-}
-
-fn bad_input(message: Str) -> CommandResult {
+pub fn bad_input(message: Str) -> CommandResult {
   CommandResult { exit_code: 2, stderr: "bootparams: {message}\n" }
 }
 
-test "input that can't be used exits with 2" with scenarios {
-  with_entries(["ro"], () => {
-    expect run_command("check entries/a").exit_code == 2
-    expect run_command("check x --schema s") == bad_input("x: no such file or folder")
-    write_file("entries/a", "title: Linux\n")
-    expect run_command(check_a) == bad_input("entries/a: it has no cmdline: line")
-    write_file("s", "ro flag\nro text\n")
-    expect run_command(check_a) == bad_input("s:2: ro is declared twice")
-    write_file("s", "max_bytes=1023\nro flag\nmax_bytes=1023\n")
-    expect run_command(check_a) == bad_input("s:3: max_bytes is given twice")
-  })
+pub fn has_lines(lines: [Text]) -> Bool {
+  entry_paths[..lines.size].map(path => read_file(path) else "")
+    == lines.map(line => entry_with(line))
 }
 
-const usual_options = "--schema s --backups b"
-const rewrite_a = "rewrite entries/a {usual_options}"
-
-fn is_untouched(line: Str) -> Bool {
+pub fn is_untouched(line: Str) -> Bool {
   read_file("entries/a") == entry_with(line) and read_file("b/a.1.bak") is none
+}
+
+// Makes a symbolic link, in place of any that's there.
+pub fn point(link: Path, target: Path) {
+  io.remove(link)
+  file_details.make_symlink(target, link)
+}
+
+// Tries `command` once for each of its file operations, of which it has to have fewer than `limit`.
+// It's paused just before that one, and if `is_due` then, `interfere` is called. Returns what
+// `command` did, and whether it was interfered with.
+pub fn each_interference<Outcome>(
+  limit: Int,
+  command: concurrent fn() -> Outcome,
+  is_due: concurrent fn() -> Bool,
+  interfere: concurrent fn(),
+) -> (Outcome, Bool) {
+  operation = each(1..=limit)
+  (outcome, was_due) = sim.pause_at_file_operation(operation, 1m, command, _ => {
+    is_due_now = is_due()
+    if is_due_now { interfere() }
+    is_due_now
+  })
+
+  if operation == limit { expect was_due is none }  // So no operation was left out.
+  (outcome, was_due == true)
 }
 
 test "a confirmed line replaces the entry" with scenarios {
@@ -457,26 +491,6 @@ test "a change that's made during the review isn't overwritten" with scenarios {
   })
 }
 
-// Tries `command` once for each of its file operations, of which it has to have fewer than `limit`.
-// It's paused just before that one, and if `is_due` then, `interfere` is called. Returns what
-// `command` did, and whether it was interfered with.
-fn each_interference<Outcome>(
-  limit: Int,
-  command: concurrent fn() -> Outcome,
-  is_due: concurrent fn() -> Bool,
-  interfere: concurrent fn(),
-) -> (Outcome, Bool) {
-  operation = each(1..=limit)
-  (outcome, was_due) = sim.pause_at_file_operation(operation, 1m, command, _ => {
-    is_due_now = is_due()
-    if is_due_now { interfere() }
-    is_due_now
-  })
-
-  if operation == limit { expect was_due is none }  // So no operation was left out.
-  (outcome, was_due == true)
-}
-
 test "a change that's made during the backup isn't overwritten" with scenarios {
   with_entries(["verbosity=3"], () => {
     (outcome, is_changed) = each_interference(
@@ -490,34 +504,6 @@ test "a change that's made during the backup isn't overwritten" with scenarios {
       expect read_file("entries/a") == entry_with("ro")
       expect outcome.exit_code == if outcome.stdout.contains("needs no change") { 0 } else { 3 }
     }
-  })
-}
-
-test "check goes on past an entry that it can't use" with scenarios {
-  with_entries(["ramdisk=1", "", "root=/dev/sda2 read_only rw"], () => {
-    write_file("entries/b", "title: Empty\n")
-    expect run_command("check entries/a entries/b entries/c --schema s") == CommandResult {
-      exit_code: 2,
-      stdout: "entries/a: ramdisk is an old name for ramdisk_size\n"
-        + "entries/c: read_only is an old name for ro\n",
-      stderr: "bootparams: entries/b: it has no cmdline: line\n",
-    }
-  })
-}
-
-test "check exits with the highest code, in whatever order the entries come" with scenarios {
-  (first, first_code) = each(("a", 0), ("b", 1), ("missing", 2))
-  (second, second_code) = each(("a", 0), ("b", 1), ("missing", 2))
-  with_entries(["ro", "read_only"], () => {
-    expect run_command("check entries/{first} entries/{second} --schema s").exit_code
-      == max(first_code, second_code)
-  })
-}
-
-test "a command needs an entry" with scenarios {
-  with_entries([], () => {
-    command = each("check", "rewrite --backups b", "undo --backups b")
-    expect run_command("{command} --schema s").exit_code == 2
   })
 }
 
@@ -608,27 +594,6 @@ test "a value without its quotes can't be set" with scenarios {
   })
 }
 
-const rewrite_three =
-  "rewrite entries/a entries/b entries/c {usual_options} " + "--remove quiet --set loglevel=7"
-
-// Only the second needs no change.
-const old_lines: List<Text> = [
-  "root=/dev/sda2 ro quiet loglevel=4",
-  "loglevel=7 root=/dev/sda2 ro",
-  "root=/dev/sda3 ramdisk=1 -- single",
-]
-
-const new_lines: List<Text> = [
-  "root=/dev/sda2 ro loglevel=7",
-  "loglevel=7 root=/dev/sda2 ro",
-  "root=/dev/sda3 ramdisk_size=1 loglevel=7 -- single",
-]
-
-fn has_lines(lines: [Text]) -> Bool {
-  entry_paths[..lines.size].map(path => read_file(path) else "")
-    == lines.map(line => entry_with(line))
-}
-
 fn has_no_backups() -> Bool {
   ["a", "b", "c"].all(name => read_file("b/{name}.1.bak") is none)
 }
@@ -713,39 +678,6 @@ test "several entries aren't replaced without a yes, and can't be edited" with s
     expect outcome.stderr
       == "bootparams: entries/a wasn't replaced\nbootparams: entries/c wasn't replaced\n"
     expect has_lines(old_lines) and has_no_backups()
-  })
-}
-
-test "a line that can't be parsed is a problem, but with an option it can't be used"
-    with scenarios {
-  with_entries(["read_only", `root="a`], () => {
-    command = "rewrite entries/a entries/b {usual_options}"
-    outcome = run_command(command, input: "y\n")
-    expect outcome.exit_code == 1 and outcome.stdout.contains("problem: a quote is never closed\n")
-    expect run_command("{command} {each("--set ro", "--remove ro")}", input: "y\n")
-      == bad_input("entries/b: a quote is never closed")
-  })
-}
-
-test "nothing is shown if any entry can't be used" with scenarios {
-  with_entries(old_lines[..2], () => {
-    expect run_command(rewrite_three, input: "y\n")
-      == bad_input("entries/c: no such file or folder")
-    write_file("entries/c", "title: Empty\n")
-    expect run_command(rewrite_three, input: "y\n")
-      == bad_input("entries/c: it has no cmdline: line")
-  })
-}
-
-test "two entries can't have the same file name" with scenarios {
-  with_entries([], () => {
-    write_file("one/linux", entry_with("ro"))
-    write_file("two/linux", entry_with("rw"))
-    second = each("two/linux", "one/linux")
-    expect run_command("rewrite one/linux {second} {usual_options} --set quiet", input: "y\n")
-      == bad_input(
-        "one/linux and {second} have the same file name, so their backups couldn't be told apart"
-      )
   })
 }
 
@@ -871,9 +803,6 @@ test "two commands on several entries act as if one ran after the other" with sc
   })
 }
 
-const undo_a = "undo entries/a {usual_options}"
-const undo_two = "undo entries/a entries/b {usual_options}"
-
 test "undo brings back just the line, from the entry's highest-numbered backup" with scenarios {
   line = `root=/dev/sda2  ro quiet acpi_osi="Windows 2020" -- single`
   today = "title: Linux\ninitrd: /initrd-2\ncmdline: root=/dev/sda2 ro loglevel=7\n"
@@ -998,83 +927,6 @@ test "undo mends a line that can't be parsed, and keeps today's blanks and CR LF
   })
 }
 
-test "nothing is undone if any entry has no backup that rewrite made" with scenarios {
-  with_entries(["ro", "rw"], () => {
-    expect run_command(each(undo_a, undo_two), input: "y\n")
-      == bad_input("entries/a has no backup to go back to: b: no such file or folder")
-
-    write_file("b/a.1.bak", entry_with("ro quiet"))
-    write_file(each("b/b.1.undo.bak", "b/b.1.1.bak", "b/b.01.bak"), entry_with("rw quiet"))
-    expect run_command(undo_two, input: "y\n")
-      == bad_input("entries/b has no backup that rewrite made in b")
-    expect has_lines(["ro", "rw"])
-  })
-}
-
-test "an older backup is never taken for one that can't be used" with scenarios {
-  (path, contents, reason) = each(
-    ("b/a.2.bak", "title: Linux\n", "it has no cmdline: line"),
-    ("b/a.2.bak", "rescue:\n  cmdline: ro\n", "it has no cmdline: line"),
-    ("b/a.2.bak", "cmdline: ro\ncmdline: rw\n", "it has more than one cmdline: line"),
-    ("b/a.2.bak/inside", "", "it's a folder"),
-  )
-
-  with_entries(["ro"], () => {
-    write_file("b/a.1.bak", entry_with("ro quiet"))
-    write_file(path, contents)
-    expect run_command(undo_a, input: "y\n") == bad_input("b/a.2.bak: {reason}")
-    expect has_lines(["ro"])
-  })
-}
-
-test "undo refuses what rewrite would, with or without the backup folder" with scenarios {
-  arguments = each(
-    "entries/a --schema missing",
-    "entries/a --schema entries/a",
-    "entries/a missing --schema s",
-    "entries/a s --schema s",
-    "entries/a other/a --schema s",
-  )
-
-  with_entries(["ro"], () => {
-    write_file("other/a", entry_with("rw"))
-    if each(false, true) { write_file("b/a.1.bak", entry_with("quiet")) }
-    refusal = run_command("rewrite {arguments} --backups b", input: "y\n")
-    expect refusal.exit_code == 2
-    expect run_command("undo {arguments} --backups b", input: "y\n") == refusal
-  })
-}
-
-test "undo has no --set or --remove" with scenarios {
-  with_entries(["ro"], () => {
-    write_file("b/a.1.bak", entry_with("quiet"))
-    outcome = run_command("{undo_a} {each("--set", "--remove")} rw", input: "y\n")
-    expect outcome.exit_code == 2 and outcome.stdout == "" and has_lines(["ro"])
-  })
-}
-
-const undo_three = "undo entries/a entries/b entries/c {usual_options}"
-
-// The second entry's backup has the line that it has today.
-const undone_lines: List<Text> = [
-  "root=/dev/sda2 ro quiet loglevel=4",
-  "loglevel=7 root=/dev/sda2 ro",
-  "root=/dev/sda3 ramdisk_size=1 -- single",
-]
-
-const rewrite_backups: List<Text> = ["b/a.1.bak", "b/b.1.bak", "b/c.1.bak"]
-
-fn old_backup(at: Size) -> Text { "title: Older\ncmdline: {old_lines[at]}\n" }
-
-// Runs a test's commands on a machine whose three entries have been rewritten.
-fn with_rewritten_entries(scene: fn()) {
-  with_entries(new_lines, () => {
-    for at, path in rewrite_backups { write_file(path, old_backup(at)) }
-    scene()
-    for at, path in rewrite_backups { expect read_file(path) == old_backup(at) }
-  })
-}
-
 test "a second undo changes nothing, and a later rewrite can be undone in turn" with scenarios {
   with_rewritten_entries(() => {
     expect run_command(undo_three, input: "y\n").stdout.contains("Replace 2 of 3 entries?")
@@ -1148,12 +1000,6 @@ test "an undo and another command at once act as if one ran after the other" wit
       second_input: "y\n",
     )
   })
-}
-
-// Makes a symbolic link, in place of any that's there.
-fn point(link: Path, target: Path) {
-  io.remove(link)
-  file_details.make_symlink(target, link)
 }
 
 test "undo doesn't give one entry another's line when a link has moved" with scenarios {
@@ -1346,21 +1192,6 @@ test "no command changes a backup, however it's reached, and no other file is ta
   })
 }
 
-test "a cmdline: that's indented isn't the entry's command line" with scenarios {
-  notes = "title: Linux\nnotes:\n  cmdline: was ro until May\ncmdline : rw\n\tcmdline: rw\n"
-  with_entries([], () => {
-    write_file("entries/a", "title: Linux\nrescue:\n  cmdline: ro quiet\n")
-    expect run_command("{rewrite_a} --remove quiet", input: "y\n")
-      == bad_input("entries/a: it has no cmdline: line")
-
-    write_file("entries/a", "{notes}cmdline: root=/dev/sda2 ro quiet\n")
-    expect run_command("{rewrite_a} --remove quiet", input: "y\n").exit_code == 0
-    expect read_file("entries/a") == "{notes}cmdline: root=/dev/sda2 ro\n"
-    expect run_command(undo_a, input: "y\n").exit_code == 0
-    expect read_file("entries/a") == "{notes}cmdline: root=/dev/sda2 ro quiet\n"
-  })
-}
-
 test "undo goes back from a folder that's spelled with a final dot" with scenarios {
   with_entries(["ro quiet"], () => {
     arguments = "entries/a --schema s --backups b/."
@@ -1432,50 +1263,6 @@ test "names that differ in capitals have their own backups, and a.07.bak is coun
       stdout: "Entry:    Linux\nCurrent:  root=/dev/sda1 quiet\n{upper}"
         + "Entry:    linux\nCurrent:  root=/dev/sdb1 ro quiet\n{lower}No entry needs a change.\n",
     }
-  })
-}
-
-test "of a backup and two entries with one name, rewrite names the first and undo the second"
-    with scenarios {
-  arguments = "old/a.1.bak b/a.1.bak {usual_options}"
-  with_entries([], () => {
-    write_file("old/a.1.bak", entry_with("ro"))
-    write_file("b/a.1.bak", entry_with("rw"))
-    expect run_command("rewrite {arguments}", input: "y\n")
-      == bad_input("b/a.1.bak is one of the backups in b, which rewrite never changes")
-    expect run_command("undo {arguments}", input: "y\n") == bad_input(
-      "old/a.1.bak and b/a.1.bak have the same file name, so their backups couldn't be told apart"
-    )
-  })
-}
-
-test "an entry that can't be read is named before a missing folder, a backup or a shared name"
-    with scenarios {
-  command = each("rewrite", "undo")
-  with_entries(["ro"], () => {
-    write_file("entries/c", "title: Empty\n")
-    write_file("other/a", entry_with("ro"))
-    earlier = each("entries/a", "entries/a other/a", "b/a.1.bak")
-    if earlier == "b/a.1.bak" { write_file("b/a.1.bak", entry_with("rw")) }
-    expect run_command("{command} {earlier} entries/c {usual_options}", input: "y\n")
-      == bad_input("entries/c: it has no cmdline: line")
-  })
-}
-
-test "a line that an option can't be applied to is named before a later entry" with scenarios {
-  with_entries([`root="a`], () => {
-    expect run_command("rewrite entries/a missing {usual_options} --set ro", input: "y\n")
-      == bad_input("entries/a: a quote is never closed")
-  })
-}
-
-test "undo names the first entry that is a backup or has none" with scenarios {
-  with_entries(["ro"], () => {
-    write_file("b/c.1.bak", entry_with("rw"))
-    expect run_command("undo entries/a b/c.1.bak {usual_options}", input: "y\n")
-      == bad_input("entries/a has no backup that rewrite made in b")
-    expect run_command("undo b/c.1.bak entries/a {usual_options}", input: "y\n")
-      == bad_input("b/c.1.bak is one of the backups in b, which undo never changes")
   })
 }
 
