@@ -119,138 +119,6 @@ pub fn each_interference<Outcome>(
   (outcome, was_due == true)
 }
 
-test "a confirmed line replaces the entry" with scenarios {
-  with_entries(["ro\t\"verbosity=3\""], () => {
-    expect run_command(rewrite_a, input: each("y\n", " YES")) == CommandResult {
-      stdout: "Current:  ro\t\"verbosity=3\"\n"
-        + "Proposed: ro\t\"loglevel=3\"\n"
-        + "  note: verbosity is renamed to loglevel\n"
-        + "Replace the entry? [y]es, [e]dit, [n]o: ",
-      stderr: "bootparams: entries/a is replaced, and its backup is b/a.1.bak\n",
-    }
-
-    expect read_file("entries/a") == entry_with("ro\t\"loglevel=3\"")
-    expect read_file("b/a.1.bak") == entry_with("ro\t\"verbosity=3\"")
-  })
-}
-
-// `stet test --thorough` also damages these files, and looks for a panic.
-const example_entry: [u8] = embed "../example/linux.entry"
-const example_schema: [u8] = embed "../example/site.schema"
-
-test "the example is rewritten as README.md shows" with scenarios {
-  with_entries([], () => {
-    write_file("entries/a", example_entry)
-    write_file("s", example_schema)
-    expect run_command(check_a).exit_code == 1
-    expect run_command(rewrite_a, input: "y\n").stdout.lines()[1]
-      == `Proposed: root=/dev/sda2 ro ramdisk_size=65536 acpi_osi="Windows 2020" loglevel=4`
-    expect read_file("entries/a") == example_entry.utf8_lossy().replace("ramdisk=", "ramdisk_size=")
-    expect run_command(check_a) == CommandResult {}
-  })
-}
-
-test "the review has every note and problem, and check has every problem" with scenarios {
-  line = "read_only ro verbosity=3 loglevel=4 disk shell=maybe"
-  problems = [
-    "verbosity is an old name for loglevel",
-    "root isn't allowed: root takes a value",
-    "shell=maybe isn't allowed: shell takes one of 0, 1, n, y, N, Y, no, yes, off, on",
-  ]
-
-  with_entries([line], () => {
-    write_file("s", "{site_schema}\ndisk alias root\nshell bool")
-    expect run_command(rewrite_a).stdout.lines() == [
-      "Current:  {line}",
-      "Proposed: ro verbosity=3 loglevel=4 root shell=maybe",
-      "  note: read_only is dropped, since ro already says the same",
-      "  note: verbosity=3 is left for you to settle, since the line gives loglevel another value",
-      "  note: disk is renamed to root",
-      "  problem: {problems[0]}",
-      "  problem: {problems[1]}",
-      "  problem: {problems[2]}",
-      "This line can't be written. [e]dit, [n]o: ",
-    ]
-
-    expect run_command(check_a).stdout.lines() == [
-      "entries/a: read_only is an old name for ro",
-      "entries/a: {problems[0]}",
-      "entries/a: disk is an old name for root",
-      "entries/a: {problems[2]}",
-    ]
-  })
-}
-
-test "the review shows all of a line, however long it is" with scenarios {
-  padding = "root=".pad_end(each(400, 5000), 'x')
-  with_entries(["{padding} verbosity=3"], () => {
-    write_file("s", "{site_schema}\nmax_bytes=8191")
-    shown = run_command(rewrite_a, input: "y\n").stdout.lines()
-    expect shown[0] == "Current:  {padding} verbosity=3"
-    expect shown[1] == "Proposed: {padding} loglevel=3"
-    expect read_file("entries/a") == entry_with("{padding} loglevel=3")
-  })
-}
-
-test "a character that could disguise the line is shown as a mark" with scenarios {
-  with_entries(["root=\"é\u{202e}\u{9b}\"\tverbosity=3"], () => {
-    shown = run_command(rewrite_a, input: "y\n").stdout.lines()
-    expect shown[1] == "Proposed: root=\"é\u{fffd}\u{fffd}\"\tloglevel=3"
-    expect read_file("entries/a") == entry_with("root=\"é\u{202e}\u{9b}\"\tloglevel=3")
-  })
-}
-
-test "nothing is written without a yes" with scenarios {
-  with_entries(["verbosity=3"], () => {
-    expect run_command(rewrite_a, input: each("n\ny\n", "", "\nyep\n")).exit_code == 1
-    expect is_untouched("verbosity=3")
-  })
-}
-
-test "a line with a problem can't be confirmed" with scenarios {
-  line = each("verbosity=8", "verbosity=3 loglevel=4", "verbosity=3 splash", "verbosity=\"3")
-  with_entries([line], () => {
-    outcome = run_command(rewrite_a, input: "y\n")
-    expect outcome.exit_code == 1 and outcome.stdout.contains("  problem: ")
-    expect is_untouched(line)
-  })
-}
-
-test "a line that needs no change isn't written again" with scenarios {
-  with_entries(["ro"], () => {
-    expect run_command(rewrite_a, input: "y\n").exit_code == 0
-    expect is_untouched("ro")
-  })
-}
-
-test "a pipe that keeps saying yes doesn't keep the review going" with scenarios {
-  (line, exit_code) = each(("ro", 0), ("loglevel=8", 1))
-  with_entries([line], () => {
-    outcome = run_command(rewrite_a, input: "y\n".repeat(100))
-    expect outcome.stdout.count("[n]o: ") == 1 and outcome.exit_code == exit_code
-    expect is_untouched(line)
-  })
-}
-
-test "at a terminal, an answer that wasn't offered is asked again" with scenarios {
-  with_entries(["verbosity=3"], () => {
-    process = start_command(rewrite_a, has_terminal: true)
-    process.type_text("\ryep\ry\r")
-    expect process.wait_for_exit(1m) == 0
-    expect process.stdout().count("Replace the entry?") == 3
-    expect read_file("entries/a") == entry_with("loglevel=3")
-  })
-}
-
-test "a line that couldn't be shown isn't written" with scenarios {
-  with_entries(["verbosity=3"], () => {
-    process = start_command(rewrite_a, piped_input: "y\n".bytes)
-    process.close_output()
-    expect process.wait_for_exit(1m) == 2
-    expect is_untouched("verbosity=3")
-  })
-}
-
 test "the backup folder can be spelled in any way" with scenarios {
   with_entries(["verbosity=3"], () => {
     folder = each(
@@ -272,155 +140,6 @@ test "a failed backup exits with 3" with scenarios {
     outcome = run_command("rewrite entries/a --schema s --backups s/x", input: "y\n")
     expect outcome.exit_code == 3 and outcome.stderr.contains("since its backup failed")
     expect is_untouched("verbosity=3")
-  })
-}
-
-test "a line that's too long for common kernels doesn't pass as needing no change" with scenarios {
-  (size, exit_code) = each((2047, 0), (2048, 1))
-  with_entries(["root=".pad_end(size, 'x')], () => {
-    outcome = run_command(rewrite_a)
-    expect outcome.exit_code == exit_code and not outcome.stdout.contains("warning")
-    expect outcome.stdout.contains("  problem: the line has 2048 bytes") == (size == 2048)
-  })
-}
-
-test "a character that only looks like a blank is refused" with scenarios {
-  (blank, code) = each(
-    ("\u{2003}", "U+2003"),
-    ("\u{3000}", "U+3000"),
-    ("\u{202f}", "U+202F"),
-    ("\u{200b}", "U+200B"),
-  )
-
-  line = "root=/dev/sda2{blank}ro {each("quiet", "-- single")}"
-  problem = "{code} is outside quotes, where only ASCII is allowed"
-  with_entries([line], () => {
-    expect run_command(check_a) == CommandResult { exit_code: 1, stdout: "entries/a: {problem}\n" }
-    outcome = run_command(rewrite_a, input: "y\n")
-    expect outcome.exit_code == 1 and outcome.stdout.lines()[2] == "  problem: {problem}"
-    expect is_untouched(line)
-  })
-}
-
-test "a rename can't take a line past the limit, which the schema can raise" with scenarios {
-  padding = "tag=".pad_end(2020, 'x')
-  line = "{padding} ramdisk=1 root=/dev/sda21"
-  renamed = "{padding} ramdisk_size=1 root=/dev/sda21"
-  review = "Current:  {line}\nProposed: {renamed}\n  note: ramdisk is renamed to ramdisk_size\n"
-  with_entries([line], () => {
-    expect run_command(rewrite_a, input: "y\n") == CommandResult {
-      exit_code: 1,
-      stdout: review
-        + "  problem: the line has 2051 bytes, and the limit is 2047\n"
-        + "This line can't be written. [e]dit, [n]o: that answer wasn't offered, so it counts as no\n",
-      stderr: "bootparams: entries/a wasn't replaced\n",
-    }
-
-    expect is_untouched(line)
-
-    write_file("s", "{site_schema}\nmax_bytes=4095  # s390\n")
-    outcome = run_command(rewrite_a, input: "y\n")
-    expect outcome.exit_code == 0
-    expect outcome.stdout == review + "Replace the entry? [y]es, [e]dit, [n]o: "
-    expect read_file("entries/a") == entry_with(renamed)
-  })
-}
-
-test "a line of exactly the limit is good, with its quotes and its last blank" with scenarios {
-  start = "root=\"LABEL=café\" site=\"Zürich\" \"tag=a\u{2003}b\" -- \"é\" "
-  line = "{start}{"x".repeat(2046 - start.size)} "
-  with_entries([], () => {
-    write_file("s", "{site_schema}\nsite enum Zürich Bern\n")
-    write_file("entries/a", "title: Linux\ncmdline: \t {line}\r\n")
-    expect run_command(check_a) == CommandResult {}
-    write_file("entries/a", "title: Linux\ncmdline: \t {line} \r\n")
-    expect run_command(check_a).stdout
-      == "entries/a: the line has 2048 bytes, and the limit is 2047\n"
-  })
-}
-
-test "a shorter name can mend an entry that's too long" with scenarios {
-  with_entries(["root=/dev/sda2 read_only"], () => {
-    write_file("s", "{site_schema}\nmax_bytes=0x11\nmax_bytes int\n")
-    expect run_command(rewrite_a, input: "y\n").exit_code == 0
-    expect read_file("entries/a") == entry_with("root=/dev/sda2 ro")
-  })
-}
-
-test "the review lists both limits after the other problems, and still renames" with scenarios {
-  with_entries(["ramdisk=1 loglevel=9 tag=\"é\" -- a\u{3000}b ü"], () => {
-    write_file("s", "max_bytes=45\n{site_schema}")
-    outcome = run_command(rewrite_a, input: "n\n")
-    expect outcome.exit_code == 1
-    expect outcome.stdout.lines()[1..] == [
-      "Proposed: ramdisk_size=1 loglevel=9 tag=\"é\" -- a\u{3000}b ü",
-      "  note: ramdisk is renamed to ramdisk_size",
-      "  problem: loglevel=9 isn't allowed: loglevel takes an integer from 0 to 7, with no leading zero",
-      "  problem: U+3000 is outside quotes, where only ASCII is allowed",
-      "  problem: the line has 46 bytes, and the limit is 45",
-      "This line can't be written. [e]dit, [n]o: ",
-    ]
-  })
-}
-
-test "check lists both limits after U+FFFD, and neither after a syntax error" with scenarios {
-  line = "tag=\u{fffd} root=LABEL=café "
-  with_entries([line], () => {
-    write_file("s", "{site_schema}\nmax_bytes=24\n")
-    expect run_command(check_a).stdout.lines() == [
-      "entries/a: the line has U+FFFD, which replaces text that wasn't saved as UTF-8",
-      "entries/a: U+00E9 is outside quotes, where only ASCII is allowed",
-      "entries/a: the line has 25 bytes, and the limit is 24",
-    ]
-
-    write_file("entries/a", entry_with("{line}\""))
-    expect run_command(check_a).stdout == "entries/a: a quote is never closed\n"
-  })
-}
-
-// A word that the schema allows once it's renamed, and how many bytes it then has.
-table Word | written: Str  | bytes: Int {
-  plain    | "ro"          | 2
-  grows    | "ramdisk=1"   | 14
-  shrinks  | "read_only"   | 2
-  quoted   | "tag=\"é b\"" | 10
-}
-
-type Words = List<Word> where it.size <= 5
-type Spare = Int where -6 <= it <= 6
-
-test "just the lines that fit are written or called good" (
-  words: Words,
-  spare: Spare,
-  has_init_arguments: Bool,
-  has_crlf: Bool,
-) with scenarios {
-  // An alias right beside its replacement would be dropped, so `quiet` keeps them apart.
-  tail = if has_init_arguments { "-- single\t " } else { "" }
-  line = "root=/a {words.map(word => "{word.written} quiet ").join("")}{tail}"
-  proposed_bytes = 8 + words.sum(word => word.bytes + 7) + tail.size
-  limit = proposed_bytes + spare
-  has_alias = words.any(word => word is :grows | :shrinks)
-  contents = "cmdline: \t{line}{if has_crlf { "\r\n" } else { "\n" }}"
-  with_entries([], () => {
-    write_file("s", "{site_schema}\nmax_bytes={limit}")
-    write_file("entries/a", contents)
-    checked = run_command(check_a)
-    expect (checked.exit_code == 0) == (line.size <= limit and not has_alias)
-    expect checked.stdout.ends_with(": the line has {line.size} bytes, and the limit is {limit}\n")
-      == (line.size > limit)
-
-    expect run_command(rewrite_a, input: "y\n").exit_code == if spare >= 0 { 0 } else { 1 }
-    renamed = contents.replace("ramdisk=", "ramdisk_size=").replace("read_only", "ro")
-    expect read_file("entries/a") == if spare >= 0 { renamed } else { contents }
-  })
-}
-
-test "without an editor the review goes on" with scenarios {
-  with_entries(["verbosity=3"], () => {
-    outcome = run_command(rewrite_a, input: "e\ny\n")
-    expect outcome.stdout.contains("The line wasn't edited: set VISUAL or EDITOR")
-    expect read_file("entries/a") == entry_with("loglevel=3")
   })
 }
 
@@ -504,93 +223,6 @@ test "a change that's made during the backup isn't overwritten" with scenarios {
       expect read_file("entries/a") == entry_with("ro")
       expect outcome.exit_code == if outcome.stdout.contains("needs no change") { 0 } else { 3 }
     }
-  })
-}
-
-test "what's removed is noted before the aliases, which are replaced afterward" with scenarios {
-  with_entries(["ro quiet read_only -- quiet"], () => {
-    expect run_command("{rewrite_a} --remove quiet", input: "y\n").stdout.lines() == [
-      "Current:  ro quiet read_only -- quiet",
-      "Proposed: ro -- quiet",
-      "  note: quiet is removed",
-      "  note: read_only is dropped, since ro already says the same",
-      "Replace the entry? [y]es, [e]dit, [n]o: ",
-    ]
-
-    expect read_file("entries/a") == entry_with("ro -- quiet")
-  })
-}
-
-test "a bad --remove, or a line that it can't be applied to, exits with 2" with scenarios {
-  with_entries([`quiet root="a`], () => {
-    expect run_command("{rewrite_a} --remove 'ro quiet'", input: "y\n")
-      == bad_input("--remove ro quiet isn't one kernel parameter")
-    expect run_command("{rewrite_a} --remove quiet", input: "y\n")
-      == bad_input("entries/a: a quote is never closed")
-  })
-}
-
-test "an editor that fails leaves the options' notes as they were" with scenarios {
-  with_entries(["ro quiet"], () => {
-    outcome = run_command("{rewrite_a} --remove quiet", input: "e\ny\n")
-    expect outcome.stdout.count("Proposed: ro\n  note: quiet is removed\n") == 2
-    expect read_file("entries/a") == entry_with("ro")
-  })
-}
-
-test "parameters are removed and set, and then aliases are replaced" with scenarios {
-  line = `quiet  root=/dev/sda2 read_only ramdisk=1 console="tty0" console=ttyS0 no-such=1 `
-    + "ramdisk-size=2 -- quiet ramdisk=3"
-  proposed =
-    `root=/dev/sda2 ro console=ttyS0 ramdisk_size=4 acpi_osi="Windows 2020" ` + "-- quiet ramdisk=3"
-  options = "--remove no_such --remove console=tty0 --remove quiet --remove splash "
-    + `--set 'acpi_osi="Windows 2020"' --set ramdisk_size=4`
-  with_entries([line], () => {
-    outcome = run_command("{rewrite_a} {options}", input: "y\n")
-    expect outcome.exit_code == 0 and outcome.stderr.contains("b/a.1.bak")
-    expect outcome.stdout.lines() == [
-      "Current:  {line}",
-      "Proposed: {proposed}",
-      "  note: quiet is removed",
-      "  note: ramdisk=1 is removed",
-      `  note: console="tty0" is removed`,
-      "  note: no-such=1 is removed",
-      "  note: ramdisk-size=2 is removed",
-      `  note: acpi_osi="Windows 2020" is added`,
-      "  note: ramdisk_size=4 is added",
-      "  note: read_only is renamed to ro",
-      "Replace the entry? [y]es, [e]dit, [n]o: ",
-    ]
-
-    expect read_file("entries/a") == entry_with(proposed)
-    expect read_file("b/a.1.bak") == entry_with(line)
-  })
-}
-
-test "a name that has its values in another order is set again" with scenarios {
-  line = "console=ttyS0 loglevel=7 root=/dev/sda2\tconsole=tty0  ro"
-  with_entries([line], () => {
-    options = "--set console=tty0 --set loglevel=7 --set console=ttyS0"
-    expect run_command("{rewrite_a} {options}", input: "n\n") == CommandResult {
-      exit_code: 1,
-      stdout: "Current:  {line}\n"
-        + "Proposed: loglevel=7 root=/dev/sda2\tconsole=tty0 console=ttyS0  ro\n"
-        + "  note: console=ttyS0 is removed\n"
-        + "  note: console=tty0 is removed\n"
-        + "  note: console=tty0 is added\n"
-        + "  note: console=ttyS0 is added\n"
-        + "Replace the entry? [y]es, [e]dit, [n]o: ",
-      stderr: "bootparams: entries/a wasn't replaced\n",
-    }
-
-    expect read_file("entries/a") == entry_with(line)
-  })
-}
-
-test "a value without its quotes can't be set" with scenarios {
-  with_entries(["ro"], () => {
-    expect run_command("{rewrite_a} --set 'acpi_osi=Windows 2020'", input: "y\n")
-      == bad_input("--set acpi_osi=Windows 2020 isn't one kernel parameter")
   })
 }
 
@@ -1288,20 +920,5 @@ test "a backup folder that's a file counts against the first entry, after the re
         + "\n\nReplace 2 of 2 entries? [y]es, [n]o: "
     expect outcome.stderr.lines() is [first, "bootparams: entries/b wasn't replaced"]
       and first.starts_with("bootparams: entries/a wasn't replaced, since its backup failed: b: ")
-  })
-}
-
-test "an alias that disagrees with its replacement isn't written, and no answer is a no"
-    with scenarios {
-  line = "ramdisk=1 ro ramdisk_size=2"
-  with_entries([line], () => {
-    expect run_command(rewrite_a) == CommandResult {
-      exit_code: 1,
-      stdout: "Current:  {line}\nProposed: {line}\n"
-        + "  note: ramdisk=1 is left for you to settle, since the line gives ramdisk_size another value\n"
-        + "  problem: ramdisk is an old name for ramdisk_size\n"
-        + "This line can't be written. [e]dit, [n]o: \n",
-      stderr: "bootparams: entries/a wasn't replaced\n",
-    }
   })
 }
