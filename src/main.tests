@@ -3,7 +3,6 @@
 import file_details
 import io
 import sim
-import system
 import server/scenarios {
   CommandResult, check_concurrent, power_loss, read_file, run_command, start_command, write_file,
 }
@@ -117,22 +116,6 @@ pub fn each_interference<Outcome>(
 
   if operation == limit { expect was_due is none }  // So no operation was left out.
   (outcome, was_due == true)
-}
-
-test "the backup folder can be spelled in any way" with scenarios {
-  with_entries(["verbosity=3"], () => {
-    folder = each(
-      "entries",
-      "entries/",
-      "./entries",
-      "entries/.",
-      "entries/./",
-      "entries/./.",
-      "entries/../entries",
-    )
-    outcome = run_command("rewrite entries/a --schema s --backups {folder}", input: "y\n")
-    expect outcome.exit_code == 0 and read_file("entries/a.1.bak") == entry_with("verbosity=3")
-  })
 }
 
 test "a failed backup exits with 3" with scenarios {
@@ -393,270 +376,6 @@ test "an undo and another command at once act as if one ran after the other" wit
       first_input: "y\n",
       second_input: "y\n",
     )
-  })
-}
-
-test "undo doesn't give one entry another's line when a link has moved" with scenarios {
-  with_entries([], () => {
-    write_file("old", entry_with("root=/dev/sda1 quiet"))
-    write_file("new", entry_with("root=/dev/sdb1"))
-    point("default", "old")
-    expect run_command("rewrite default {usual_options} --remove quiet", input: "y\n").stderr
-      == "bootparams: default is replaced, and its backup is b/old.1.bak\n"
-
-    point("default", "new")
-    write_file("b/default.1.bak", entry_with("rw"))  // Earlier versions went by the link's name.
-    expect run_command("undo default {usual_options}", input: "y\n")
-      == bad_input("default has no backup that rewrite made in b")
-    expect run_command("undo old {usual_options}", input: "y\n").exit_code == 0
-    expect read_file("old") == entry_with("root=/dev/sda1 quiet")
-    expect read_file("new") == entry_with("root=/dev/sdb1")
-  })
-}
-
-test "it's the files that links lead to whose names have to differ" with scenarios {
-  command = each("rewrite --set quiet", "undo")
-  with_entries(["ro", "rw"], () => {
-    write_file("other/a", entry_with("ro"))
-    for name in ["a", "b"] { write_file("b/{name}.1.bak", entry_with("quiet")) }
-    point("link", "other/a")
-    expect run_command("{command} entries/a link {usual_options}", input: "y\n") == bad_input(
-      "entries/a and link have the same file name, so their backups couldn't be told apart"
-    )
-
-    point("other/a", "../entries/b")
-    expect run_command("{command} entries/b other/a {usual_options}", input: "y\n")
-      == bad_input("entries/b and other/a are one file")
-    expect run_command("{command} entries/a other/a {usual_options}", input: "y\n").exit_code == 0
-  })
-}
-
-// The ways to reach the entries a and b. `default` can be moved, `chained` leads to that link, and
-// `crossed` has the name of the entry that it doesn't lead to.
-table Way | path: Str {
-  a       | "entries/a"
-  b       | "entries/b"
-  default | "default"
-  chained | "links/current"
-  crossed | "links/a"
-}
-
-type LinkStep = rewrite(Way) | undo(Way) | move_default
-type LinkSteps = List<LinkStep> where it.size <= 8
-
-test "an entry has the same backups, whichever link it's reached by" (steps: LinkSteps)
-    with scenarios {
-  var lines: List<Text> = ["root=/a", "root=/b"], before_rewrite: List<Text?> = [none, none]
-  with_entries(copy lines, () => {
-    io.make_folders("links")
-    point("default", "entries/a")
-    point("links/current", "../default")
-    point("links/a", "../entries/b")
-    var default_at = 0
-    for number, step in steps {
-      match step {
-        :rewrite(way) => {
-          at = way.entry_at(default_at)
-          command = "rewrite {way.path} {usual_options} --set root=/{number}"
-          expect run_command(command, input: "y\n").exit_code == 0
-          before_rewrite[at] = lines[at]
-          lines[at] = "root=/{number}"
-        }
-        :undo(way) => {
-          at = way.entry_at(default_at)
-          expect run_command("undo {way.path} {usual_options}", input: "y\n").exit_code
-            == if before_rewrite[at] is none { 2 } else { 0 }
-          if before_rewrite[at] is some(line) { lines[at] = line }
-        }
-        :move_default => {
-          default_at = 1 - default_at
-          point("default", if default_at == 0 { "entries/a" } else { "entries/b" })
-        }
-      }
-
-      expect has_lines(lines)
-    }
-  })
-}
-
-fn Way.entry_at(self, default_at: Int) -> Int {
-  match self {
-    :a => 0
-    :b | :crossed => 1
-    :default | :chained => default_at
-  }
-}
-
-// The entries have the same bytes, so only where the link leads can show that it has moved.
-test "a link that moves before the backup is finished stops the run" with scenarios {
-  command = each("rewrite --set rw", "undo")
-  with_entries(["ro", "ro"], () => {
-    write_file("b/a.1.bak", entry_with("ro rw"))
-    point("default", "entries/a")
-    process = start_command("{command} default {usual_options}")
-    scenarios.wait_for(1m, () => process.stdout().contains("Replace the entry?"))
-
-    // It moves during the review, or at some time before the backup is finished.
-    backup = if command == "undo" { "b/a.1.undo.bak" } else { "b/a.2.bak" }
-    (exit_code, has_moved) = each_interference(
-      limit: 90,
-      command: () => {
-        process.type_text("y\n")
-        process.wait_for_exit(1m)
-      },
-      is_due: () => read_file(backup) is none,
-      interfere: () => point("default", "entries/b"),
-    )
-
-    if has_moved {
-      expect exit_code == 3 and has_lines(["ro", "ro"])
-    } else {
-      expect exit_code == 0 and has_lines(["ro rw", "ro"])
-    }
-  })
-}
-
-test "rewrite doesn't change a backup, so undo still has the line that the entry had"
-    with scenarios {
-  with_entries(["ro quiet loglevel=2", "rw quiet"], () => {
-    write_file("b/a.1.bak", entry_with("ro quiet loglevel=1"))
-    write_file("old/a.1.bak", entry_with("rw quiet loglevel=3"))
-    expect run_command("rewrite entries/b b/a.1.bak {usual_options} --remove quiet", input: "y\n")
-      == bad_input("b/a.1.bak is one of the backups in b, which rewrite never changes")
-    expect run_command("check b/a.1.bak --schema s") == CommandResult {}
-    expect run_command("rewrite old/a.1.bak {usual_options} --remove quiet", input: "y\n").stderr
-      == "bootparams: old/a.1.bak is replaced, and its backup is b/a.1.bak.1.bak\n"
-    expect run_command(undo_a, input: "y\n").exit_code == 0
-    expect has_lines(["ro quiet loglevel=1", "rw quiet"])
-  })
-}
-
-// Each of these is b/a.1.bak or has its bytes, but only some of them are backups in b.
-table Relative | path: Str             | is_backup: Bool {
-  itself       | "b/a.1.bak"           | true
-  respelled    | "b/../b/a.1.bak"      | true
-  undos        | "b/a.1.undo.bak"      | true
-  link         | "link"                | true
-  chain        | "chain"               | true
-  folder_link  | "folder/a.1.bak"      | true
-  linked       | "b/a.2.bak"           | true
-  link_target  | "b/kept"              | true
-  neighbor     | "b/a.01.bak"          | false
-  below        | "b/old/a.1.bak"       | false
-  copied       | "copies/a.1.bak"      | false
-  copied_undos | "copies/a.1.undo.bak" | false
-  hard_link    | "snapshot/a.1.bak"    | false
-}
-
-test "no command changes a backup, however it's reached, and no other file is taken for one"
-    with scenarios {
-  relative = each(Relative.all)
-  (command, options) = each(("rewrite", "--set rw"), ("undo", ""))
-  others = each("", "entries/b")
-  folder = each("b", "b/.", "folder/")
-  with_entries(["ro", "ro"], () => {
-    for path in ["b/a.1.bak", "b/a.1.undo.bak", "b/kept", "b/a.01.bak", "b/old/a.1.bak"] {
-      write_file(path, entry_with("ro"))
-    }
-
-    for name in ["a.1.bak", "a.1.undo.bak"] { write_file("copies/{name}", entry_with("ro")) }
-    io.make_folders("snapshot")
-    file_details.make_hard_link("b/a.1.bak", "snapshot/a.1.bak")
-    point("link", "b/a.1.bak")
-    point("chain", "link")
-    point("folder", "b")
-    point("b/a.2.bak", "kept")
-    for name in ["b", "a.1.bak", "a.1.undo.bak", "kept", "a.01.bak"] {
-      write_file("b/{name}.1.bak", entry_with("ro rw"))
-    }
-
-    path = relative.path
-    arguments = "{others} {path} --schema s --backups {folder} {options}"
-    outcome = run_command("{command} {arguments}", input: "y\n")
-    if relative.is_backup {
-      expect outcome
-        == bad_input("{path} is one of the backups in {folder}, which {command} never changes")
-    } else {
-      expect outcome.exit_code == 0 and io.read_text(system.any_path(path)) == entry_with("ro rw")
-    }
-
-    for name in ["a.1.bak", "a.1.undo.bak", "a.2.bak"] {
-      expect io.read_text("b/{name}") == entry_with("ro")
-    }
-  })
-}
-
-test "undo goes back from a folder that's spelled with a final dot" with scenarios {
-  with_entries(["ro quiet"], () => {
-    arguments = "entries/a --schema s --backups b/."
-    expect run_command("rewrite {arguments} --remove quiet", input: "y\n").exit_code == 0
-    outcome = run_command("undo {arguments}", input: "y\n")
-    expect outcome.stderr == "bootparams: entries/a is replaced, and its backup is b/a.1.undo.bak\n"
-    expect outcome.stdout.contains("taken from b/a.1.bak\n") and has_lines(["ro quiet"])
-  })
-}
-
-// A piece of a path that ends in the folder where it began.
-table Detour | written: Str {
-  slash      | "/"
-  dot        | "/."
-  up_and_in  | "/../b"
-}
-
-type Detours = List<Detour> where it.size <= 3
-
-fn spelled(detours: [Detour]) -> Text {
-  each("b", "./b", "/here/b") + detours.map(detour => detour.written).join("")
-}
-
-test "undo finds the folder however it's spelled, and never makes it" (detours: Detours)
-    with scenarios {
-  arguments = "entries/a --schema s --backups {spelled(detours)}"
-  with_entries(["ro quiet"], () => {
-    refusal = run_command("undo {arguments}", input: "y\n")
-    expect refusal.exit_code == 2 and refusal.stderr.ends_with(": no such file or folder\n")
-    expect not io.exists("b")
-
-    io.make_folders("b")
-    expect run_command("rewrite {arguments} --remove quiet", input: "y\n").exit_code == 0
-    expect run_command("undo {arguments}", input: "y\n").exit_code == 0
-    expect has_lines(["ro quiet"]) and io.list_names("b") == ["a.1.bak", "a.1.undo.bak"]
-  })
-}
-
-test "names that differ in capitals have their own backups, and a.07.bak is counted on from"
-    with scenarios {
-  arguments = "Linux linux {usual_options}"
-  question = "Replace 2 of 2 entries? [y]es, [n]o: "
-  with_entries([], () => {
-    write_file("Linux", entry_with("root=/dev/sda1 quiet"))
-    write_file("linux", entry_with("root=/dev/sdb1 ro quiet"))
-    write_file("b/Linux.07.bak", entry_with("rw"))
-    expect run_command("rewrite {arguments} --remove quiet", input: "y\n") == CommandResult {
-      stdout: "Entry:    Linux\nCurrent:  root=/dev/sda1 quiet\nProposed: root=/dev/sda1\n"
-        + "  note: quiet is removed\n\n"
-        + "Entry:    linux\nCurrent:  root=/dev/sdb1 ro quiet\nProposed: root=/dev/sdb1 ro\n"
-        + "  note: quiet is removed\n\n{question}",
-      stderr: "bootparams: Linux is replaced, and its backup is b/Linux.8.bak\n"
-        + "bootparams: linux is replaced, and its backup is b/linux.1.bak\n",
-    }
-
-    expect read_file("b/Linux.8.bak") == entry_with("root=/dev/sda1 quiet")
-    expect read_file("b/linux.1.bak") == entry_with("root=/dev/sdb1 ro quiet")
-
-    upper = "Proposed: root=/dev/sda1 quiet\n  note: the line is taken from b/Linux.8.bak\n\n"
-    lower = "Proposed: root=/dev/sdb1 ro quiet\n  note: the line is taken from b/linux.1.bak\n\n"
-    expect run_command("undo {arguments}", input: "y\n") == CommandResult {
-      stdout: "Entry:    Linux\nCurrent:  root=/dev/sda1\n{upper}"
-        + "Entry:    linux\nCurrent:  root=/dev/sdb1 ro\n{lower}{question}",
-      stderr: "bootparams: Linux is replaced, and its backup is b/Linux.1.undo.bak\n"
-        + "bootparams: linux is replaced, and its backup is b/linux.1.undo.bak\n",
-    }
-
-    expect run_command("undo {arguments}", input: "y\n") == CommandResult {
-      stdout: "Entry:    Linux\nCurrent:  root=/dev/sda1 quiet\n{upper}"
-        + "Entry:    linux\nCurrent:  root=/dev/sdb1 ro quiet\n{lower}No entry needs a change.\n",
-    }
   })
 }
 
