@@ -1,6 +1,7 @@
 #!/bin/sh
 # Edits the proposed line with real child processes as the editor.
 set -eu
+. "$(dirname "$0")/helpers.sh"
 unset VISUAL
 mkdir edits
 export TMPDIR="$PWD/edits"
@@ -10,10 +11,8 @@ printf 'ro flag\nloglevel int 0..7\nverbosity alias loglevel\n' > schema
 # code.
 review() {
   printf 'title: Linux\ncmdline: %s\n' "$1" > entry
-  code=0
-  printf '%b' "$3" | EDITOR=$2 "$PROGRAM" rewrite entry --schema schema --backups backups ${5-} \
-    > out 2>&1 || code=$?
-  [ "$code" = "$4" ] || { echo "with $2, expected exit code $4, but got $code: $(cat out)"; exit 1; }
+  printf '%b' "$3" |
+    expect_exit "$4" env EDITOR="$2" "$PROGRAM" rewrite entry --schema schema --backups backups ${5-}
 }
 
 expect_line() { printf 'title: Linux\ncmdline: %s\n' "$1" | diff - entry; }
@@ -68,11 +67,10 @@ test "$(grep -c '^  note: ' out)" = 3
 # An undo's line can be mended too. Its note stays if the editor fails, and goes after an edit.
 mkdir older
 printf 'cmdline: verbosity=9\n' > older/entry.1.bak
-printf 'e\nn\n' | EDITOR=false "$PROGRAM" undo entry --schema schema --backups older > out 2>&1 &&
-  exit 1
+undo='undo entry --schema schema --backups older'
+printf 'e\nn\n' | expect_exit 1 env EDITOR=false "$PROGRAM" $undo
 test "$(grep -cx '  note: the line is taken from older/entry.1.bak' out)" = 2
-printf 'e\ny\n' | EDITOR='sed -i s/=9/=2/' "$PROGRAM" undo entry --schema schema --backups older \
-  > out 2>&1
+printf 'e\ny\n' | expect_exit 0 env EDITOR='sed -i s/=9/=2/' "$PROGRAM" $undo
 test "$(grep -c '^  note: ' out)" = 2
 expect_line 'loglevel=2'
 

@@ -2,6 +2,7 @@
 # Reviews inputs whose parts all bear on each other. Each takes about a second, and would take
 # minutes if every part were compared with the rest.
 set -eu
+. "$(dirname "$0")/helpers.sh"
 
 count=100000
 limit=max_bytes=10000000
@@ -9,10 +10,8 @@ limit=max_bytes=10000000
 # review LINE PROPOSED [OPTIONS]: checks what's proposed for the line, without waiting for minutes.
 review() {
   printf 'cmdline: %s\n' "$1" > entry
-  code=0
-  timeout 20 "$PROGRAM" rewrite entry --schema schema --backups backups ${3-} \
-    < /dev/null > out 2> err || code=$?
-  [ "$code" = 1 ] || { echo "expected exit code 1, but got $code: $(head -c 40 entry)"; exit 1; }
+  expect_exit 1 timeout 20 "$PROGRAM" rewrite entry --schema schema --backups backups ${3-} \
+    < /dev/null
   printf 'Proposed: %s\n' "$2" > expected
   sed -n 2p out | cmp - expected
 }

@@ -1,6 +1,7 @@
 #!/bin/sh
 # Runs the built program in a bare chroot, which has no /proc.
 set -eu
+. "$(dirname "$0")/helpers.sh"
 
 mkdir root
 cp "$PROGRAM" root/bootparams
@@ -20,12 +21,9 @@ tree() { ls -liR --full-time root; }
 # The command has to blame /proc, before it shows or makes anything.
 expect_refusal() {
   tree > before
-  code=0
-  echo y | chroot root /bootparams "$@" --schema s > out 2> err || code=$?
-  if [ "$code" != 2 ] || [ -s out ] || ! grep -q '/proc must be mounted' err; then
-    echo "$*: exited with $code: $(cat out err)"
-    exit 1
-  fi
+  echo y | expect_exit 2 chroot root /bootparams "$@" --schema s
+  expect_text err '/proc must be mounted'
+  test ! -s out
   tree | cmp - before
 }
 
@@ -36,14 +34,14 @@ for entries in a /a link 'a c' b/a.1.bak; do
       expect_refusal $command $entries --backups $folder
     done
   done
-  chroot root /bootparams check $entries --schema s
+  expect_exit 0 chroot root /bootparams check $entries --schema s
 done
 
 # An entry that really is missing is still called that.
-if chroot root /bootparams rewrite gone --schema s --backups b 2> err; then exit 1; fi
+expect_exit 2 chroot root /bootparams rewrite gone --schema s --backups b
 grep -qx 'bootparams: gone: no such file or folder' err
 
 # If it's a later one, rewrite has met the lack of /proc by then, and undo hasn't.
 expect_refusal rewrite a gone --backups b
-if chroot root /bootparams undo a gone --schema s --backups b 2> err; then exit 1; fi
+expect_exit 2 chroot root /bootparams undo a gone --schema s --backups b
 grep -qx 'bootparams: gone: no such file or folder' err
