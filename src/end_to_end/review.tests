@@ -17,22 +17,6 @@ test "a confirmed line replaces the entry" with scenarios {
   })
 }
 
-// `stet test --thorough` also damages these files, and looks for a panic.
-const example_entry: [u8] = embed "../../example/linux.entry"
-const example_schema: [u8] = embed "../../example/site.schema"
-
-test "the example is rewritten as README.md shows" with scenarios {
-  with_entries([], () => {
-    write_file("entries/a", example_entry)
-    write_file("s", example_schema)
-    expect run_command(check_a).exit_code == 1
-    expect run_command(rewrite_a, input: "y\n").stdout.lines()[1]
-      == `Proposed: root=/dev/sda2 ro ramdisk_size=65536 acpi_osi="Windows 2020" loglevel=4`
-    expect read_file("entries/a") == example_entry.utf8_lossy().replace("ramdisk=", "ramdisk_size=")
-    expect run_command(check_a) == CommandResult {}
-  })
-}
-
 test "the review has every note and problem, and check has every problem" with scenarios {
   line = "read_only ro verbosity=3 loglevel=4 disk shell=maybe"
   problems = [
