@@ -11,8 +11,8 @@ printf 'ro flag\nloglevel int 0..7\nverbosity alias loglevel\n' > schema
 # code.
 review() {
   printf 'title: Linux\ncmdline: %s\n' "$1" > entry
-  printf '%b' "$3" |
-    expect_exit "$4" env EDITOR="$2" "$PROGRAM" rewrite entry --schema schema --backups backups ${5-}
+  printf '%b' "$3" | expect_exit "$4" env EDITOR="$2" \
+    "$PROGRAM" rewrite entry --schema schema --backups backups ${5-}
 }
 
 expect_line() { printf 'title: Linux\ncmdline: %s\n' "$1" | diff - entry; }
