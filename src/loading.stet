@@ -55,7 +55,7 @@ pub fn for_rewrite(
 
     found = load_entry(path)
 
-    // Without options, the review shows this as a problem, which an edit can mend.
+    // Without options, a line that can't be parsed is a problem in the review, for an edit to mend.
     if not requested.is_empty() { check_parses(path, found) }
     amended = requested.apply(site_schema, found.line)
     draft = Draft { text: amended.text, notes: amended.notes() }
@@ -99,6 +99,8 @@ pub fn for_undo(paths: [Path], backups: Path) -> List<Target> {
     check_not_backup(location, backup_check, :undo)
     name = last_rewrites.get(location.file_name())
       else fail BadInput { message: "{location.path} has no backup that rewrite made in {backups}" }
+
+    // `file_name` refuses a pipe, so the name came from a real path.
     prove locations.is_located(location) and not location.is_pipe
     backup = backup_folder.path_of(backups, name)
     draft = Draft { text: load_entry(backup).line, notes: ["the line is taken from {backup}"] }
@@ -119,6 +121,7 @@ pub spec fn starts_from_backup(target: Target, backups: Path) -> Bool {
   }
 }
 
+// An entry whose draft is yet to be found.
 data Loaded { location: Location, entry: Entry }
 
 // Reads and locates entries that each need a file name of their own.
